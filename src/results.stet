@@ -1,0 +1,103 @@
+// A precinct's result file, and the check that decides whether its votes may be counted.
+import json { Json }
+import ./election { Contest, Election }
+
+// A precinct numbers its files from 1, and each correction has a higher number.
+pub type Revision = Int where it >= 1
+
+pub data ContestFigures { votes: Map<Text, u32>, blank: u32, spoiled: u32 }
+
+// One result file. It has all of a precinct's figures, even if it corrects only one.
+pub data Figures {
+  precinct: Text,
+  revision: Revision,
+  ballots_cast: u32,
+  contests: Map<Text, ContestFigures>,
+}
+
+pub Figures is Json
+
+pub type Verdict = sound(Figures) | unsound(reason: Text)
+
+// The next four give the numbers in a file for claims, where one that's absent counts as 0.
+pub spec fn votes_in(figures: Figures, contest: Text, choice: Text) -> Int {
+  if figures.contests.get(contest) is some(found) { Int(found.votes.get(choice) else 0) } else { 0 }
+}
+
+pub spec fn blank_in(figures: Figures, contest: Text) -> Int {
+  if figures.contests.get(contest) is some(found) { Int(found.blank) } else { 0 }
+}
+
+pub spec fn spoiled_in(figures: Figures, contest: Text) -> Int {
+  if figures.contests.get(contest) is some(found) { Int(found.spoiled) } else { 0 }
+}
+
+pub spec fn ballots_in(figures: Figures, contest: Contest) -> Int {
+  contest.choices.sum(choice => votes_in(figures, contest.name, choice))
+    + blank_in(figures, contest.name)
+    + spoiled_in(figures, contest.name)
+}
+
+// The file has all of the contest's choices and no others, and accounts for every ballot.
+pub spec fn is_sound_in(figures: Figures, contest: Contest) -> Bool {
+  figures.contests.get(contest.name) is some(found)
+    and (every choice in contest.choices { found.votes.has(choice) })
+    and found.votes.size == contest.choices.size
+    and ballots_in(figures, contest) == figures.ballots_cast
+}
+
+pub spec fn is_sound(figures: Figures, expected: Election) -> Bool {
+  (every contest in expected.contests { is_sound_in(figures, contest) })
+    and figures.contests.size == expected.contests.size
+}
+
+// Judges the file that the collection service gave as this revision of this precinct.
+pub fn judge(expected: Election, precinct: Str, revision: Revision, file: [u8]) -> Verdict {
+  claim if result is :sound(figures) {
+    is_sound(figures, expected) and figures.precinct == precinct and figures.revision == revision
+  }
+
+  figures = json.decode_strict<Figures>(file) catch e {
+    return :unsound("the file can't be read: {e}")
+  }
+
+  if figures.precinct != precinct or figures.revision != revision {
+    return :unsound("the file is marked as another precinct or revision")
+  }
+
+  if fault(figures, expected) is some(reason) { :unsound(reason) } else { :sound(figures) }
+}
+
+fn fault(figures: Figures, expected: Election) -> Text? {
+  claim (result is none) == is_sound(figures, expected)
+
+  for contest in expected.contests {
+    if fault_in(figures, contest) is some(reason) { return reason }
+  }
+
+  if figures.contests.size != expected.contests.size {
+    return "the file has a contest that isn't on the ballot"
+  }
+
+  none
+}
+
+fn fault_in(figures: Figures, contest: Contest) -> Text? {
+  claim (result is none) == is_sound_in(figures, contest)
+
+  found = figures.contests.get(contest.name) else return "{contest.name}: the contest is left out"
+  var votes = 0
+  for choice in contest.choices {
+    votes += found.votes.get(choice) else return "{contest.name}: {choice} is left out"
+  }
+
+  if found.votes.size != contest.choices.size {
+    return "{contest.name}: the file has a choice that isn't on the ballot"
+  }
+
+  accounted_for = votes + found.blank + found.spoiled
+  if accounted_for == figures.ballots_cast { return none }
+
+  "{contest.name}: {votes} votes + {found.blank} blank + {found.spoiled} spoiled = {accounted_for}"
+    + ", but {figures.ballots_cast} ballots were cast"
+}

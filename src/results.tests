@@ -1,0 +1,57 @@
+import ./samples { result_file, sample_election, sound_file }
+
+fn verdict(file: [u8]) -> Text {
+  match judge(sample_election(), "p1", 1, file) {
+    :sound(_) => "sound"
+    :unsound(reason) => reason
+  }
+}
+
+// The verdict on a sound file of 16 ballots, once `part` has been replaced.
+fn verdict_with(part: Str, replacement: Str) -> Text {
+  verdict(sound_file("p1", 1, ada: 10).replace(part, replacement))
+}
+
+test "a file is sound just when its ballots add up" (ada: u8, cast: u8) {
+  expect verdict(sound_file("p1", 1, ada)) == "sound"
+  expect (verdict(result_file("p1", 1, ada, cast)) == "sound") == (cast == Int(ada) + 6)
+}
+
+test "the reason gives the contest and its arithmetic" {
+  expect verdict_with(`"Ben": 3`, `"Ben": 4`)
+    == "Mayor: 14 votes + 2 blank + 1 spoiled = 17, but 16 ballots were cast"
+  expect verdict_with(`"blank": 4`, `"blank": 3`)
+    == "Levy: 12 votes + 3 blank + 0 spoiled = 15, but 16 ballots were cast"
+}
+
+test "a file has to match the ballot" {
+  expect verdict_with("Levy", "Bond") == "Levy: the contest is left out"
+  expect verdict_with("Ben", "Cy") == "Mayor: Ben is left out"
+  expect verdict_with(`"Ben": 3`, `"Ben": 3, "Cy": 0`)
+    == "Mayor: the file has a choice that isn't on the ballot"
+  expect verdict_with(`"Levy"`, `"Bond": {"votes": {}, "blank": 16, "spoiled": 0}, "Levy"`)
+    == "the file has a contest that isn't on the ballot"
+}
+
+test "a misfiled result isn't counted" {
+  expect verdict(each(sound_file("p2", 1, 10), sound_file("p1", 2, 10)))
+    == "the file is marked as another precinct or revision"
+}
+
+test "odd numbers can't make a contest add up" {
+  replacement = each(
+    `"Ada": 14, "Ben": -1`,
+    `"Ada": 9.5, "Ben": 3.5`,
+    `"Ada": 4294967306, "Ben": 3`,
+    `"Ada": 99, "Ada": 10, "Ben": 3`,
+  )
+  expect verdict_with(`"Ada": 10, "Ben": 3`, replacement).starts_with("the file can't be read: ")
+}
+
+expect verdict_with(`"Ada": 10, "Ben": 3`, `"Ada": 4294967295, "Ben": 14`)
+  == "Mayor: 4294967309 votes + 2 blank + 1 spoiled = 4294967312, but 16 ballots were cast"
+
+test "a file that's cut short is unreadable" (position: u16) {
+  file = sound_file("p1", 1, 10)
+  expect verdict(file.bytes[..Int(position) % file.size]).starts_with("the file can't be read: ")
+}
