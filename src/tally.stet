@@ -1,0 +1,48 @@
+// The latest revision that has arrived from each precinct.
+import ./election { Election }
+import ./results { Revision, Verdict }
+
+pub data Report { revision: Revision, verdict: Verdict }
+
+pub type Tally { pub readonly expected: Election, pub readonly reports: Map<Text, Report> = Map() }
+  // Only sound figures are kept, and only under their own precinct and revision.
+  claim every precinct, report in @reports {
+    if report.verdict is :sound(figures) {
+      results.is_sound(figures, @expected)
+        and figures.precinct == precinct
+        and figures.revision == report.revision
+    }
+  }
+  // No precinct is ever forgotten, or goes back to an older revision.
+  claim every method {
+    every precinct, was in (old self).reports {
+      @reports.get(precinct) is some(now) and now.revision >= was.revision
+    }
+  }
+
+pub fn Tally.new(take expected: Election) -> Tally { Tally { expected } }
+
+// Replaces all that's known of the precinct with this file, sound or not, and returns the new
+// report. Returns none if a newer revision has already arrived.
+pub fn Tally.receive(edit self, precinct: Text, revision: Revision, file: [u8]) -> Report? {
+  claim (result is none) == ((old @reports).get(precinct) is some(was) and was.revision > revision)
+  claim if result is some(report) {
+    @reports.get(precinct) == report
+      and report.revision == revision
+      and report.verdict == results.judge(@expected, precinct, revision, file)
+  } else {
+    identical(self, old self)
+  }
+
+  claim every other: Text {
+    other == precinct or @reports.get(other) == (old @reports).get(other)
+  }
+
+  claim @expected == old @expected
+
+  if @reports.get(precinct) is some(held) and held.revision > revision { return none }
+
+  report = Report { revision, verdict: results.judge(@expected, precinct, revision, file) }
+  @reports[precinct] = report
+  report
+}

@@ -1,0 +1,33 @@
+import ./samples { sample_election, sound_file, unsound_file }
+
+// The ballots that count for p1, if any do.
+fn Tally.ballots(self) -> u32? {
+  :sound(figures) = (try @reports.get("p1")).verdict else return none
+  figures.ballots_cast
+}
+
+test "an unsound correction quarantines the precinct until a sound one arrives" {
+  var tally = Tally(sample_election())
+  _ = tally.receive("p1", 1, sound_file("p1", 1, ada: 10))
+  expect tally.ballots() == 16
+
+  _ = tally.receive("p1", 2, unsound_file("p1", 2, ada: 20))
+  expect tally.ballots() is none
+
+  _ = tally.receive("p1", 3, sound_file("p1", 3, ada: 4))
+  expect tally.ballots() == 10
+}
+
+test "a late, sound revision doesn't lift a quarantine" {
+  var tally = Tally(sample_election())
+  _ = tally.receive("p1", 2, unsound_file("p1", 2, ada: 20))
+  expect tally.receive("p1", 1, sound_file("p1", 1, ada: 10)) is none
+  expect tally.ballots() is none
+}
+
+test "a late, unsound revision doesn't start one" {
+  var tally = Tally(sample_election())
+  _ = tally.receive("p1", 2, sound_file("p1", 2, ada: 20))
+  expect tally.receive("p1", 1, unsound_file("p1", 1, ada: 10)) is none
+  expect tally.ballots() == 26
+}
