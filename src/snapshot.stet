@@ -1,0 +1,133 @@
+// The county's totals at one instant, as they're published.
+import json { Json }
+import ./election { Contest, Election }
+import ./results { Figures, Revision, blank_in, spoiled_in, votes_in }
+import ./tally { Tally }
+
+pub data ContestTotals { name: Text, votes: Map<Text, Int>, blank: Int, spoiled: Int }
+
+// A quarantined precinct has a revision, and one that hasn't reported has none.
+pub data Missing { revision: Revision?, reason: Text }
+
+pub data Snapshot {
+  ballots_cast: Int,
+  contests: List<ContestTotals>,
+  counted: Map<Text, Revision>,
+  missing: Map<Text, Missing>,
+}
+
+pub Snapshot is Json
+
+const not_reported = "no results have arrived"
+
+pub fn Snapshot.of(latest: Tally) -> Snapshot {
+  // Each precinct is listed as its latest revision deserves, and nothing else is listed.
+  claim every precinct in latest.expected.precincts {
+    lists(result.counted.get(precinct), result.missing.get(precinct), latest.reports.get(precinct))
+  }
+
+  claim every precinct: Text {
+    if result.counted.has(precinct) or result.missing.has(precinct) {
+      latest.expected.precincts.has(precinct)
+    }
+  }
+
+  // Each number is the sum over the precincts whose latest revision is sound.
+  claim result.ballots_cast == sound_figures(latest).sum(figures => figures.ballots_cast)
+  claim result.contests.size == latest.expected.contests.size
+  claim every at in 0..result.contests.size {
+    are_totals(result.contests[at], latest.expected.contests[at], sound_figures(latest))
+  }
+
+  // The county's own ballots add up, so the public never sees more votes than voters.
+  claim every at in 0..result.contests.size {
+    accounted_for(result.contests[at], latest.expected.contests[at]) == result.ballots_cast
+  }
+
+  var counted = Map<Text, Revision>(), missing = Map<Text, Missing>(), sound = List<read Figures>()
+  for precinct in latest.expected.precincts {
+    report = latest.reports.get(precinct) else {
+      missing[precinct] = Missing { revision: none, reason: not_reported }
+      continue
+    }
+
+    match report.verdict {
+      :sound(figures) => {
+        counted[precinct] = report.revision
+        sound.push(figures)
+      }
+      :unsound(reason) => missing[precinct] = Missing { revision: report.revision, reason }
+    }
+  }
+
+  Snapshot {
+    ballots_cast: sound.sum(figures => Int(figures.ballots_cast)),
+    contests: latest.expected.contests.map(contest => add_up(contest, sound)),
+    counted,
+    missing,
+  }
+}
+
+fn add_up(contest: Contest, sound: [read Figures]) -> ContestTotals {
+  proved require every figures in sound { results.is_sound_in(figures, contest) }
+  claim are_totals(result, contest, sound)
+  claim accounted_for(result, contest) == sound.sum(figures => figures.ballots_cast)
+
+  proof totals_add_up(contest, sound)
+
+  var votes = Map<Text, Int>()
+  for choice in contest.choices {
+    votes[choice] = sound.sum(figures => Int(figures.contests[contest.name].votes[choice]))
+  }
+
+  ContestTotals {
+    name: contest.name,
+    votes,
+    blank: sound.sum(figures => Int(figures.contests[contest.name].blank)),
+    spoiled: sound.sum(figures => Int(figures.contests[contest.name].spoiled)),
+  }
+}
+
+// ## Terms for the claims
+
+spec fn lists(counted: Revision?, missing: Missing?, report: tally.Report?) -> Bool {
+  latest = report
+    else return counted is none and missing == Missing { revision: none, reason: not_reported }
+
+  match latest.verdict {
+    :sound(_) => counted == latest.revision and missing is none
+    :unsound(reason) => counted is none and missing == Missing { revision: latest.revision, reason }
+  }
+}
+
+spec fn sound_figures(latest: Tally) -> [Figures] {
+  latest.expected.precincts.filter_map(precinct => {
+    if latest.reports.get(precinct)?.verdict is some(:sound(figures)) { figures } else { none }
+  })
+}
+
+spec fn are_totals(totals: ContestTotals, contest: Contest, sound: [Figures]) -> Bool {
+  totals.name == contest.name
+    and (every choice in contest.choices {
+      totals.votes.get(choice) is some(votes)
+        and votes == sound.sum(figures => votes_in(figures, contest.name, choice))
+    })
+    and (every choice, _ in totals.votes { contest.choices.any(listed => listed == choice) })
+    and totals.blank == sound.sum(figures => blank_in(figures, contest.name))
+    and totals.spoiled == sound.sum(figures => spoiled_in(figures, contest.name))
+}
+
+spec fn accounted_for(totals: ContestTotals, contest: Contest) -> Int {
+  contest.choices.sum(choice => totals.votes.get(choice) else 0) + totals.blank + totals.spoiled
+}
+
+// If each precinct's ballots add up, so do the county's.
+proof fn totals_add_up(contest: Contest, sound: [Figures]) {
+  require every figures in sound { results.ballots_in(figures, contest) == figures.ballots_cast }
+  claim contest.choices.sum(choice => sound.sum(figures => votes_in(figures, contest.name, choice)))
+      + sound.sum(figures => blank_in(figures, contest.name))
+      + sound.sum(figures => spoiled_in(figures, contest.name))
+    == sound.sum(figures => figures.ballots_cast)
+
+  if sound.size > 0 { totals_add_up(contest, sound[..sound.size - 1]) }
+}

@@ -1,0 +1,69 @@
+import ./samples { sample_election, sound_file, unsound_file }
+
+test "a snapshot is written as JSON" {
+  var latest = Tally(sample_election())
+  _ = latest.receive("p1", 2, sound_file("p1", 2, ada: 10))
+  _ = latest.receive("p2", 1, unsound_file("p2", 1, ada: 5))
+  expect json.encode(Snapshot.of(latest))
+    == `{"ballots_cast":16,"contests":[`
+      + `{"name":"Mayor","votes":{"Ada":10,"Ben":3},"blank":2,"spoiled":1},`
+      + `{"name":"Levy","votes":{"Yes":2,"No":10},"blank":4,"spoiled":0}],`
+      + `"counted":{"p1":2},"missing":{"p2":{"revision":1,`
+      + `"reason":"Mayor: 8 votes + 2 blank + 1 spoiled = 11, but 12 ballots were cast"},`
+      + `"p3":{"reason":"no results have arrived"}}}`
+}
+
+test "totals can be larger than any precinct's number" {
+  var latest = Tally(sample_election())
+  for name in ["p1", "p2"] {
+    _ = latest.receive(name, 1, sound_file(name, 1, ada: 4_294_967_289))
+  }
+
+  expect Snapshot.of(latest).ballots_cast == 8_589_934_590
+}
+
+type Place = p1 | p2 | p3
+type Small = Int where 1 <= it <= 5
+data Arrival { place: Place, revision: Small, ada: u8, is_sound: Bool }
+
+// The model looks through everything that has arrived for each precinct's highest revision.
+test "each snapshot matches a plain model" (arrivals: List<Arrival>) {
+  var latest = Tally(sample_election())
+  for at, arrival in arrivals {
+    name = arrival.place.name
+    cast = Int(arrival.ada) + if arrival.is_sound { 6 } else { 5 }
+    file = samples.result_file(name, arrival.revision, arrival.ada, cast)
+    _ = latest.receive(name, arrival.revision, file)
+    actual = Snapshot.of(latest)
+
+    var ada = 0, count = 0
+    for place in Place.all {
+      newest =
+        arrivals[..=at].filter(one => one.place == place).sorted_by(one => one.revision).last()
+      if newest is some(one) and one.is_sound {
+        expect actual.counted.get(place.name) == one.revision
+        ada += one.ada
+        count += 1
+      } else {
+        expect actual.missing[place.name].revision == newest?.revision
+      }
+    }
+
+    expect actual.counted.size == count and actual.missing.size == 3 - count
+    expect actual.ballots_cast == ada + 6 * count
+    expect actual.contests == [
+      ContestTotals {
+        name: "Mayor",
+        votes: Map.of_pairs([("Ada", ada), ("Ben", 3 * count)]),
+        blank: 2 * count,
+        spoiled: count,
+      },
+      ContestTotals {
+        name: "Levy",
+        votes: Map.of_pairs([("Yes", 2 * count), ("No", ada)]),
+        blank: 4 * count,
+        spoiled: 0,
+      },
+    ]
+  }
+}
