@@ -1,0 +1,67 @@
+// The collection service, which has the files that the precincts have sent in.
+import codec
+import error
+import json { Json }
+import sha256
+import system
+import web
+import ./election { Election, Id }
+import ./results { Revision }
+
+pub type Collection { api: web.Client, election: Id }
+
+// Names one result file exactly. The hash is in lower-case hex.
+pub data FileId is Json { precinct: Text, revision: Revision, sha256: Text }
+
+pub data Listing {
+  latest: Map<Text, FileId>,  // by precinct
+  skipped: List<Text>,        // what was wrong with each entry that was left out
+}
+
+// Each entry is read by itself, so that a bad one doesn't hold up the whole county.
+data ListingBody is Json { results: List<json.RawJson> }
+
+pub fn Collection.from_env(election: Id, timeout: Duration) -> Collection {
+  api = web.from_env(url: "COLLECTION_URL", bearer: "COLLECTION_TOKEN")
+  Collection { api: web.Client { ..api, timeout }, election }
+}
+
+pub fn FileId.of(precinct: Str, revision: Revision, file: [u8]) -> FileId {
+  FileId { precinct, revision, sha256: codec.hex(sha256.sha256(file)) }
+}
+
+// Finds the highest revision that the service has for each expected precinct.
+pub fn Collection.list(self, expected: Election) -> Listing {
+  call = web.Request { max_body: system.no_limit }  // It grows with the county.
+  body = @api.request("/elections/{@election}/results", call).parse_json<ListingBody>()
+
+  precincts = Set.of(expected.precincts)
+  var listing = Listing { latest: Map(), skipped: [] }
+  for entry in body.results {
+    id = entry.decode<FileId>() catch e {
+      listing.skipped.push("{entry.text()} can't be read: {e}")
+      continue
+    }
+
+    if not precincts.has(id.precinct) {
+      listing.skipped.push("{id.precinct} isn't an expected precinct")
+    } else if not (listing.latest.get(id.precinct) is some(other)
+        and other.revision > id.revision) {
+      listing.latest[id.precinct] = id
+    }
+  }
+
+  listing
+}
+
+// The hash tells a damaged download, which is worth trying again, from a file that's really wrong,
+// which quarantines its precinct.
+pub fn Collection.download(self, id: FileId) -> List<u8> {
+  path: Url = "/elections/{@election}/results/{id.precinct}/{id.revision}"
+  response = @api.request(path, web.Request { allow_close_delimited: true })
+  if FileId.of(id.precinct, id.revision, response.body) != id {
+    fail error.other("the download doesn't have the listed SHA-256")
+  }
+
+  response.body
+}

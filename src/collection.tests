@@ -1,0 +1,38 @@
+import ./samples { sample_election }
+
+const hash_of_abc = "ba7816bf8f01cfea414140de5dae2223b00361a396177a9cb410ff61f20015ad"
+
+fn service() -> Collection {
+  Collection { api: web.Client { site: web.site("https://collection.example") }, election: "e1" }
+}
+
+fn entry(precinct: Str, revision: Int) -> Text {
+  """
+    \{"precinct":"{precinct}","revision":{revision},"sha256":"{hash_of_abc}"}
+    """
+}
+
+fn listing_of(entries: [Text]) -> Listing {
+  body = json.object().raw_list("results", entries).finish()
+  with Http = web.FakeHttp { replies: [web.reply(200, body)] } { service().list(sample_election()) }
+}
+
+test "the highest revision wins, wherever it's listed" {
+  listing = listing_of([entry("p1", 2), entry("p1", 10), entry("p2", 1), entry("p1", 9)])
+  expect listing.latest.values() == [FileId.of("p1", 10, "abc"), FileId.of("p2", 1, "abc")]
+  expect listing.skipped.is_empty()
+}
+
+test "a bad entry is skipped, and the rest are kept" {
+  listing = listing_of([entry("../p9", 1), entry("p1", 0), "null", entry("p2", 1)])
+  expect listing.latest.keys() == ["p2"]
+  expect listing.skipped.size == 3 and listing.skipped[0] == "../p9 isn't an expected precinct"
+}
+
+test "a download has to match its hash" {
+  id = FileId { precinct: "p1", revision: 2, sha256: hash_of_abc }
+  with Http = web.FakeHttp { replies: [web.reply(200, "ab"), web.reply(200, "abc")] } {
+    expect service().download(id) fails error.Error { .. }
+    expect service().download(id) == "abc".bytes
+  }
+}
