@@ -1,17 +1,12 @@
 // The collection service, which has the files that the precincts have sent in.
-import codec
 import error
 import json { Json }
-import sha256
 import system
 import web
 import ./election { Election, Id }
-import ./results { Revision }
+import ./results { FileId }
 
 pub type Collection { api: web.Client, election: Id }
-
-// Names one result file exactly. The hash is in lower-case hex.
-pub data FileId is Json { precinct: Text, revision: Revision, sha256: Text }
 
 pub data Listing {
   latest: Map<Text, FileId>,  // by precinct
@@ -24,10 +19,6 @@ data ListingBody is Json { results: List<json.RawJson> }
 pub fn Collection.from_env(election: Id, timeout: Duration) -> Collection {
   api = web.from_env(url: "COLLECTION_URL", bearer: "COLLECTION_TOKEN")
   Collection { api: web.Client { ..api, timeout }, election }
-}
-
-pub fn FileId.of(precinct: Str, revision: Revision, file: [u8]) -> FileId {
-  FileId { precinct, revision, sha256: codec.hex(sha256.sha256(file)) }
 }
 
 // Finds the highest revision that the service has for each expected precinct.

@@ -1,9 +1,18 @@
 // A precinct's result file, and the check that decides whether its votes may be counted.
+import codec
 import json { Json }
+import sha256
 import ./election { Contest, Election }
 
 // A precinct numbers its files from 1, and each correction has a higher number.
 pub type Revision = Int where it >= 1
+
+// Names one result file exactly. The hash is in lower-case hex.
+pub data FileId is Json { precinct: Text, revision: Revision, sha256: Text }
+
+pub fn FileId.of(precinct: Str, revision: Revision, file: [u8]) -> FileId {
+  FileId { precinct, revision, sha256: codec.hex(sha256.sha256(file)) }
+}
 
 pub data ContestFigures { votes: Map<Text, u32>, blank: u32, spoiled: u32 }
 

@@ -1,6 +1,6 @@
 // Decides which file to download next, and when to try a failed one again.
 import backoff
-import ./collection { FileId }
+import ./results { FileId }
 
 pub const first_retry_delay = 1s
 pub const longest_retry_delay = 30s

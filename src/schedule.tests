@@ -1,5 +1,3 @@
-import ./results
-
 fn id_of(precinct: Str, revision: results.Revision) -> FileId { FileId.of(precinct, revision, "") }
 
 fn planned(files: [FileId], now: MonotonicTime) -> Schedule {

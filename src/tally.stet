@@ -1,8 +1,8 @@
 // The latest revision that has arrived from each precinct.
 import ./election { Election }
-import ./results { Revision, Verdict }
+import ./results { FileId, Revision, Verdict }
 
-pub data Report { revision: Revision, verdict: Verdict }
+pub data Report { revision: Revision, sha256: Text, verdict: Verdict }
 
 pub type Tally { pub readonly expected: Election, pub readonly reports: Map<Text, Report> = Map() }
   // Only sound figures are kept, and only under their own precinct and revision.
@@ -21,6 +21,14 @@ pub type Tally { pub readonly expected: Election, pub readonly reports: Map<Text
   }
 
 pub fn Tally.new(take expected: Election) -> Tally { Tally { expected } }
+
+// Whether a listed file is worth downloading. If the one that's held has the same revision and
+// another hash, it was damaged or changed on disk, and the service's copy replaces it.
+pub fn Tally.needs(self, listed: FileId) -> Bool {
+  held = @reports.get(listed.precinct) else return true
+  if listed.revision == held.revision { return listed.sha256 != held.sha256 }
+  listed.revision > held.revision
+}
 
 // Replaces all that's known of the precinct with this file, sound or not, and returns the new
 // report. Returns none if a newer revision has already arrived.
@@ -42,7 +50,12 @@ pub fn Tally.receive(edit self, precinct: Text, revision: Revision, file: [u8]) 
 
   if @reports.get(precinct) is some(held) and held.revision > revision { return none }
 
-  report = Report { revision, verdict: results.judge(@expected, precinct, revision, file) }
+  report = Report {
+    revision,
+    sha256: FileId.of(precinct, revision, file).sha256,
+    verdict: results.judge(@expected, precinct, revision, file),
+  }
+
   @reports[precinct] = report
   report
 }

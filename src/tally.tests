@@ -31,3 +31,12 @@ test "a late, unsound revision doesn't start one" {
   expect tally.receive("p1", 1, unsound_file("p1", 1, ada: 10)) is none
   expect tally.ballots() == 26
 }
+
+test "it needs a newer revision, or a good copy of the one that it has" {
+  var tally = Tally(sample_election())
+  _ = tally.receive("p1", 2, "damaged")
+  expect tally.needs(FileId.of("p1", 3, "damaged")) and tally.needs(FileId.of("p2", 1, "damaged"))
+  expect tally.needs(FileId.of("p1", 2, "good"))
+  expect not tally.needs(FileId.of("p1", 2, "damaged"))
+  expect not tally.needs(FileId.of("p1", 1, "good"))
+}
