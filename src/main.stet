@@ -1,22 +1,49 @@
-// precincts ELECTION
+// precincts ELECTION FOLDER
+//
+// COLLECTION_URL and COLLECTION_TOKEN say how to reach the collection service.
 import cli
+import client
 import io
 import settings
+import ./archive { Archive }
+import ./collection { Collection }
+import ./county { County }
 import ./election { Election }
+import ./importer { Importer }
 
 // Imports precinct results, and publishes the county's totals.
 data Options {
-  election: cli.File,  // a JSON file of the expected precincts and contests
+  election: cli.File,        // a JSON file of the expected precincts and contests
+  folder: cli.File,          // where to keep the result files, for this run and later ones
+  downloads: Downloads = 8,  // fetch up to N files at once
+  interval: Period = 5s,     // look for new results this often
+  timeout: Period = 10s,     // give up on a call after this long, and try it again later
 }
 
-Options is cli.Cli { election as "ELECTION" }
+Options is cli.Cli { election as "ELECTION", folder as "FOLDER" }
+
+// Each download holds a connection, and many systems allow a program only about a thousand.
+type Downloads = Int where 1 <= it <= 500
+type Period = Duration where it > 0s, "must be more than 0s"
+
+fn run(options: Options) -> u8 {
+  expected = settings.json_file<Election>(options.election.path())
+  source = Collection.from_env(expected.id, options.timeout)
+  saved = Archive.open(options.folder.path(), expected)
+  restored = saved.restore(expected)
+  Log.line(
+    "starting with results from {restored.reports.size} of {expected.precincts.size} precincts"
+  )
+
+  // The pool is quiet because each failure is logged with what it was for.
+  with County = restored, Http = client.new_pool(quiet: true) {
+    Importer { expected, source, saved }.run(options.downloads, options.interval)
+  }
+
+  0
+}
 
 fn main() -> u8 {
   options = cli.read<Options>("precincts") catch e { return cli.report(e) }
-  expected = settings.json_file<Election>(options.election.path()) catch e {
-    return io.report(2, "precincts: {e}")
-  }
-
-  Log.line("expecting {expected.precincts.size} precincts in {expected.id}")
-  0
+  run(options) catch e { io.report(2, "precincts: {e}") }
 }

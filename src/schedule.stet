@@ -3,7 +3,7 @@ import backoff
 import ./results { FileId }
 
 pub const first_retry_delay = 1s
-pub const longest_retry_delay = 30s
+const longest_retry_delay = 30s
 
 data Turn { due: MonotonicTime, failures: Size = 0 }
 

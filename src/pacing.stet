@@ -1,0 +1,9 @@
+// How long to leave a service alone after a call has failed.
+import error
+
+// A mistaken Retry-After mustn't stop the count for the rest of the night.
+const longest_requested_wait = 5m
+
+pub fn after_failure(failure: error.Error, usual: Duration) -> Duration {
+  max(usual, min(failure.wait(), longest_requested_wait))
+}
