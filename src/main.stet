@@ -1,22 +1,26 @@
 // precincts ELECTION FOLDER
 //
-// COLLECTION_URL and COLLECTION_TOKEN say how to reach the collection service.
+// COLLECTION_URL and COLLECTION_TOKEN say how to reach the collection service, and PUBLISHING_URL
+// and PUBLISHING_TOKEN the publishing service.
 import cli
 import client
 import io
 import settings
+import tasks
 import ./archive { Archive }
 import ./collection { Collection }
 import ./county { County }
 import ./election { Election }
 import ./importer { Importer }
+import ./publisher
+import ./publishing { Publishing }
 
 // Imports precinct results, and publishes the county's totals.
 data Options {
   election: cli.File,        // a JSON file of the expected precincts and contests
   folder: cli.File,          // where to keep the result files, for this run and later ones
   downloads: Downloads = 8,  // fetch up to N files at once
-  interval: Period = 5s,     // look for new results this often
+  interval: Period = 5s,     // look for new results, and publish any change, this often
   timeout: Period = 10s,     // give up on a call after this long, and try it again later
 }
 
@@ -29,6 +33,7 @@ type Period = Duration where it > 0s, "must be more than 0s"
 fn run(options: Options) -> u8 {
   expected = settings.json_file<Election>(options.election.path())
   source = Collection.from_env(expected.id, options.timeout)
+  outlet = Publishing.from_env(expected.id, options.timeout)
   saved = Archive.open(options.folder.path(), expected)
   restored = saved.restore(expected)
   Log.line(
@@ -37,7 +42,10 @@ fn run(options: Options) -> u8 {
 
   // The pool is quiet because each failure is logged with what it was for.
   with County = restored, Http = client.new_pool(quiet: true) {
-    Importer { expected, source, saved }.run(options.downloads, options.interval)
+    _ = tasks.all(
+      () => Importer { expected, source, saved }.run(options.downloads, options.interval),
+      () => publisher.keep_publishing(outlet, options.interval),
+    )
   }
 
   0

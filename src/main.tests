@@ -3,8 +3,8 @@ import codec
 import json
 import sha256
 import server/scenarios {
-  FakeResponse, HostProcess, PeerRequest, Peers, becomes_true, checkpoint, peer_address, read_file,
-  run_command, set_peer, start_command, wait, write_file,
+  Behavior, FakeResponse, HostProcess, PeerRequest, Peers, becomes_true, checkpoint, peer_address,
+  read_file, run_command, set_peer, set_peer_behavior, start_command, wait, write_file,
 }
 import ./samples { election_file, sound_file, unsound_file }
 
@@ -12,15 +12,29 @@ with scenarios
 
 // ## The fake services
 
+const precincts: List<Text> = ["p1", "p2", "p3"]
+
 data Upload {
   precinct: Text,
   revision: Int,
-  file: Text,
+  ada: Int,
+  is_sound: Bool,
   delay_ms: Int = 0,                 // how long its download takes
   mishaps: List<FakeResponse> = [],  // what its next downloads get in place of the file
 }
 
-shared type Services { uploads: List<Upload> = [] }
+fn Upload.file(self) -> Text {
+  if @is_sound {
+    sound_file(@precinct, @revision, @ada)
+  } else {
+    unsound_file(@precinct, @revision, @ada)
+  }
+}
+
+shared type Services {
+  uploads: List<Upload> = [],
+  snapshots: List<Text> = [],  // all that the public has been shown, in order
+}
 
 Services is Peers {
   fn respond(edit self, request: PeerRequest) -> FakeResponse {
@@ -28,6 +42,8 @@ Services is Peers {
     match request.route {
       ["GET", "elections", "e1", "results"] => @listing()
       ["GET", "elections", "e1", "results", precinct, revision] => @download(precinct, revision)
+      ["GET", "elections", "e1", "snapshots", "latest"] => @latest()
+      ["PUT", "elections", "e1", "snapshots", sequence] => @accept(sequence, request.body)
       else => panic("no service has this route")
     }
   }
@@ -35,7 +51,7 @@ Services is Peers {
 
 fn Services.listing(self) -> FakeResponse {
   entries = @uploads.map(upload => {
-    hash = codec.hex(sha256.sha256(upload.file))
+    hash = codec.hex(sha256.sha256(upload.file()))
     json.object()
       .put("precinct", upload.precinct)
       .put("revision", upload.revision)
@@ -50,7 +66,57 @@ fn Services.download(edit self, precinct: Str, revision: Str) -> FakeResponse {
   edit upload = @uploads.first_where(
     one => one.precinct == precinct and "{one.revision}" == revision
   ) else return FakeResponse { status: 404 }
-  upload.mishaps.pop() else FakeResponse { body: upload.file, delay_ms: upload.delay_ms }
+  upload.mishaps.pop() else FakeResponse { body: upload.file(), delay_ms: upload.delay_ms }
+}
+
+fn Services.latest(self) -> FakeResponse {
+  body = @snapshots.last() else return FakeResponse { status: 404 }
+  FakeResponse { body: "\{\"sequence\":{@snapshots.size},\"snapshot\":{body}}" }
+}
+
+fn Services.accept(edit self, sequence: Str, body: Text) -> FakeResponse {
+  @check_snapshot(json.parse(body) catch e { panic("a snapshot is JSON") }) catch e { panic("{e}") }
+  if sequence != "{@snapshots.size + 1}" { return FakeResponse { status: 409 } }
+
+  if @snapshots.last() is some(previous) {
+    expect body != previous
+    for name in precincts {
+      expect revision_in(body, name) >= revision_in(previous, name)
+    }
+  }
+
+  @snapshots.push(body)
+  FakeResponse { status: 201 }
+}
+
+// Every snapshot in every test has to be just what the revisions that it names add up to.
+fn Services.check_snapshot(self, sent: json.Doc) {
+  var ada = 0, count = 0
+  for name in precincts {
+    counted = sent.at("counted").at(name).opt_int()
+    reason = sent.at("missing").at(name).at("reason").opt_text()
+    expect (counted is none) != (reason is none)
+
+    revision = counted else sent.at("missing").at(name).at("revision").opt_int() else continue
+    upload = @uploads.first_where(one => one.precinct == name and one.revision == revision)
+      else panic("the precinct never sent this revision")
+    expect upload.is_sound == (counted is not none)
+    if upload.is_sound {
+      ada += upload.ada
+      count += 1
+    }
+  }
+
+  expect sent.at("ballots_cast").int() == ada + 6 * count
+  expect sent.at("contests").item(0).at("votes").at("Ada").int() == ada
+  expect sent.at("contests").item(1).at("votes").at("No").int() == ada
+}
+
+fn revision_in(body: Str, name: Str) -> Int {
+  sent = json.parse(body) catch e { panic("a snapshot is JSON") }
+  sent.at("counted").at(name).as_int()
+    else sent.at("missing").at(name).at("revision").as_int()
+    else 0
 }
 
 fn Services.add(edit self, take upload: Upload) { @uploads.push(upload) }
@@ -58,11 +124,11 @@ fn Services.add(edit self, take upload: Upload) { @uploads.push(upload) }
 with Peers = Services {}
 
 fn sound(precinct: Str, revision: Int, ada: Int) -> Upload {
-  Upload { precinct, revision, file: sound_file(precinct, revision, ada) }
+  Upload { precinct, revision, ada, is_sound: true }
 }
 
 fn unsound(precinct: Str, revision: Int, ada: Int) -> Upload {
-  Upload { precinct, revision, file: unsound_file(precinct, revision, ada) }
+  Upload { precinct, revision, ada, is_sound: false }
 }
 
 // ## Running the worker
@@ -71,6 +137,8 @@ fn with_services(scene: fn()) {
   settings: [Str] = [
     "COLLECTION_URL={peer_address("collection")}",
     "COLLECTION_TOKEN=collection-token",
+    "PUBLISHING_URL={peer_address("publishing")}",
+    "PUBLISHING_TOKEN=publishing-token",
   ]
   scenarios.run(
     main,
@@ -87,6 +155,26 @@ fn logs(worker: HostProcess, limit: Duration, text: Str) -> Bool {
   becomes_true(limit, () => worker.stderr().contains(text))
 }
 
+// What the public sees, in brief, as in "p1@2 p2@1! Ada=10", where p2 is quarantined.
+fn public_view() -> Text {
+  body = Peers.snapshots.last() else return "nothing"
+  sent = json.parse(body) catch e { panic("a snapshot is JSON") }
+  var view = ""
+  for name in precincts {
+    if sent.at("counted").at(name).as_int() is some(n) { view += "{name}@{n} " }
+    if sent.at("missing").at(name).at("revision").as_int() is some(n) { view += "{name}@{n}! " }
+  }
+
+  ada = sent.at("contests").item(0).at("votes").at("Ada").as_int()
+    else panic("Ada is on the ballot")
+  view + "Ada={ada}"
+}
+
+fn expect_public(view: Str, limit: Duration = 15s) {
+  _ = becomes_true(limit, () => public_view() == view)
+  expect public_view() == view
+}
+
 // ## Importing
 
 test "it downloads each file once, saves it and says what became of it" {
@@ -95,7 +183,7 @@ test "it downloads each file once, saves it and says what became of it" {
     since = checkpoint()
     worker = start_worker("--downloads 1")
     wait(30s)
-    expect worker.stderr().lines() == [
+    expect worker.stderr().lines().filter(line => not line.starts_with("published")) == [
       "starting with results from 0 of 3 precincts",
       `skipped a listed file: "p9 isn't an expected precinct"`,
       "precinct p1 revision 1 is counted",
@@ -168,5 +256,99 @@ test "it doesn't start with a mistake in its options or its election" {
     write_file("election.json", election_file.replace("p2", "p1"))
     run = run_command("election.json state")
     expect run.exit_code == 2 and run.stderr.contains("lists a precinct twice")
+  })
+}
+
+// ## Publishing
+
+test "election night: reports, a correction, a quarantine and its end" {
+  with_services(() => {
+    _ = start_worker()
+    expect_public("Ada=0")
+
+    for upload in [sound("p1", 1, 10), sound("p2", 1, 200)] { Peers.add(upload) }
+    expect_public("p1@1 p2@1 Ada=210")
+
+    Peers.add(sound("p1", 2, 7))
+    expect_public("p1@2 p2@1 Ada=207")
+
+    Peers.add(unsound("p2", 2, 300))
+    expect_public("p1@2 p2@2! Ada=7")
+
+    Peers.add(sound("p3", 1, 4000))
+    expect_public("p1@2 p2@2! p3@1 Ada=4007")
+    expect Peers.snapshots[Peers.snapshots.size - 1].contains("but 307 ballots were cast")
+
+    Peers.add(sound("p2", 3, 301))
+    expect_public("p1@2 p2@3 p3@1 Ada=4308")
+
+    since = checkpoint()
+    wait(1m)
+    expect since.outgoing_calls("PUT").is_empty()
+  })
+}
+
+test "a slow download of an older revision doesn't displace a newer one" {
+  (correction, view) = each((sound("p1", 2, 7), "p1@2 Ada=7"), (unsound("p1", 2, 7), "p1@2! Ada=0"))
+  with_services(() => {
+    Peers.add(Upload { ..sound("p1", 1, 10), delay_ms: 30_000 })
+    worker = start_worker("--timeout 1m")
+    wait(2s)
+    Peers.add(correction)
+    expect_public(view)
+
+    expect logs(worker, 30s, "p1 revision 1 came after a newer one")
+    wait(15s)
+    expect public_view() == view
+  })
+}
+
+test "a precinct whose file always stalls doesn't hold up the others" {
+  with_services(() => {
+    Peers.add(Upload { ..sound("p1", 1, 10), delay_ms: 3_600_000 })
+    _ = start_worker("--downloads 1")
+    wait(2s)
+    Peers.add(sound("p2", 1, 200))
+    expect_public("p2@1 Ada=200", 20s)
+  })
+}
+
+test "importing goes on while publishing fails, and the latest totals follow" {
+  with_services(() => {
+    set_peer("publishing", each(:down, :stall, :status(503), :status(404)))
+    worker = start_worker()
+    for revision in 1..=3 {
+      Peers.add(sound("p1", revision, revision))
+      expect logs(worker, 10s, "p1 revision {revision} is counted")
+    }
+
+    set_peer("publishing", :ok)
+    expect_public("p1@3 Ada=3", 20s)
+    expect Peers.snapshots.size == 1 and worker.stderr().contains("can't publish")
+  })
+}
+
+test "a snapshot that's held up on its way doesn't displace a newer one" {
+  with_services(() => {
+    Peers.add(sound("p1", 1, 10))
+    _ = start_worker()
+    expect_public("p1@1 Ada=10")
+
+    set_peer_behavior("publishing", Behavior {
+      path: "/elections/e1/snapshots/3",
+      response: :late(1m),
+    })
+
+    since = checkpoint()
+    Peers.add(sound("p1", 2, 20))
+    expect becomes_true(15s, () => since.outgoing_calls("PUT").size > 0)
+    expect public_view() == "p1@1 Ada=10"
+
+    Peers.add(sound("p1", 3, 30))
+    wait(10s)
+    set_peer_behavior("publishing", Behavior { path: "/elections/e1/snapshots/3" })
+    expect_public("p1@3 Ada=30")
+    wait(2m)
+    expect public_view() == "p1@3 Ada=30"
   })
 }

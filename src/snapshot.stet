@@ -88,7 +88,40 @@ fn add_up(contest: Contest, sound: [read Figures]) -> ContestTotals {
   }
 }
 
+// Finds a precinct that would go back to an older revision, or to none, if this replaced `other`.
+pub fn Snapshot.precinct_behind(self, other: Snapshot) -> Text? {
+  claim (result is none) == is_as_new(self, other)
+
+  for precinct, revision in @counted {
+    if other.revision_of(precinct) > revision { return precinct }
+  }
+
+  for precinct, absent in @missing {
+    if other.revision_of(precinct) > (absent.revision else 0) { return precinct }
+  }
+
+  none
+}
+
+// It's 0 for a precinct that hasn't reported.
+fn Snapshot.revision_of(self, precinct: Str) -> Int {
+  max(@counted.get(precinct) else 0, @missing.get(precinct)?.revision else 0)
+}
+
 // ## Terms for the claims
+
+// No precinct that `new` lists has a later revision in `shown`, whether counted or quarantined.
+pub spec fn is_as_new(new: Snapshot, shown: Snapshot) -> Bool {
+  (every precinct, revision in new.counted { has_none_after(shown, precinct, revision) })
+    and (every precinct, absent in new.missing {
+      has_none_after(shown, precinct, absent.revision else 0)
+    })
+}
+
+spec fn has_none_after(shown: Snapshot, precinct: Text, revision: Int) -> Bool {
+  not (shown.counted.get(precinct) is some(counted) and counted > revision)
+    and not (shown.missing.get(precinct)?.revision is some(quarantined) and quarantined > revision)
+}
 
 spec fn lists(counted: Revision?, missing: Missing?, report: tally.Report?) -> Bool {
   latest = report

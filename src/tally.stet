@@ -1,5 +1,6 @@
 // The latest revision that has arrived from each precinct.
 import ./election { Election }
+import ./snapshot { Snapshot }
 import ./results { FileId, Revision, Verdict }
 
 pub data Report { revision: Revision, sha256: Text, verdict: Verdict }
@@ -21,6 +22,8 @@ pub type Tally { pub readonly expected: Election, pub readonly reports: Map<Text
   }
 
 pub fn Tally.new(take expected: Election) -> Tally { Tally { expected } }
+
+pub fn Tally.snapshot(self) -> Snapshot { Snapshot.of(self) }
 
 // Whether a listed file is worth downloading. If the one that's held has the same revision and
 // another hash, it was damaged or changed on disk, and the service's copy replaces it.

@@ -1,0 +1,56 @@
+// Keeps the published snapshot up to date with the county's tally.
+import error
+import tasks
+import ./county { County }
+import ./pacing
+import ./publishing { Publishing }
+import ./snapshot
+
+// Runs until it's canceled.
+pub fn keep_publishing(service: Publishing, interval: Duration) {
+  loop {
+    var pause = interval
+    publish(service) catch e {
+      if tasks.is_canceled() { return }
+      Log.line("can't publish, and will try again: {e}")
+      pause = pacing.after_failure(e, interval)
+    }
+
+    if tasks.sleep(pause) is not :woke { return }
+  }
+}
+
+// Each try begins by asking what's published, which also settles whether an earlier try that got no
+// reply went through.
+pub fn publish(service: Publishing) {
+  // What's sent is a snapshot of the tally, and takes no precinct back from the one it replaces.
+  claim before Publishing.put(_, _, sent) {
+    last County.snapshot returned taken and identical(taken, sent)
+  }
+
+  claim before Publishing.put(_, sequence, sent) {
+    last Publishing.latest returned shown
+      and if shown is some(public) {
+        sequence == public.sequence + 1 and snapshot.is_as_new(sent, public.snapshot)
+      } else {
+        sequence == 1
+      }
+  }
+
+  shown = service.latest()
+  current = County.snapshot()
+  if shown is some(public) {
+    if current == public.snapshot { return }
+    if current.precinct_behind(public.snapshot) is some(precinct) {
+      fail error.other(
+        "a newer revision of {precinct} is public, and hasn't been imported here yet"
+      )
+    }
+  }
+
+  sequence = (shown?.sequence else 0) + 1
+  service.put(sequence, current)
+  Log.line(
+    "published snapshot {sequence}: {current.counted.size} counted, {current.missing.size} missing"
+  )
+}

@@ -1,0 +1,38 @@
+// The publishing service, which shows the public its latest snapshot. It numbers snapshots from 1,
+// and takes a new one only under the next number. So a snapshot can only replace the very one that
+// its sender compared it with, even if it's delayed on the way or another worker is running.
+import error
+import json { Json }
+import system
+import web
+import ./election { Id }
+import ./snapshot { Snapshot }
+
+pub type Publishing { api: web.Client, election: Id }
+
+pub type Sequence = Int where 1 <= it < Int.max_value()
+pub data Published is Json { sequence: Sequence, snapshot: Snapshot }
+
+pub fn Publishing.from_env(election: Id, timeout: Duration) -> Publishing {
+  api = web.from_env(url: "PUBLISHING_URL", bearer: "PUBLISHING_TOKEN")
+  Publishing { api: web.Client { ..api, timeout }, election }
+}
+
+// Returns none if nothing has been published.
+pub fn Publishing.latest(self) -> Published? {
+  call = web.Request { max_body: system.no_limit }  // It grows with the county.
+  response = @api.request(
+    "/elections/{@election}/snapshots/latest",
+    call,
+  ) catch error.Error { cause: :missing, .. } {
+    return none
+  }
+
+  response.parse_json<Published>()
+}
+
+// Fails with the service's 409 unless `sequence` is the next number.
+pub fn Publishing.put(self, sequence: Int, totals: Snapshot) {
+  call = web.Request { method: "PUT", body: :json(json.encode(totals)) }
+  _ = @api.request("/elections/{@election}/snapshots/{sequence}", call)
+}
