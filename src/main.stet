@@ -6,6 +6,7 @@ import cli
 import client
 import io
 import settings
+import sockets
 import tasks
 import ./archive { Archive }
 import ./collection { Collection }
@@ -30,6 +31,8 @@ Options is cli.Cli { election as "ELECTION", folder as "FOLDER" }
 type Downloads = Int where 1 <= it <= 500
 type Period = Duration where it > 0s, "must be more than 0s"
 
+const last_publish_limit = 5s
+
 fn run(options: Options) -> u8 {
   expected = settings.json_file<Election>(options.election.path())
   source = Collection.from_env(expected.id, options.timeout)
@@ -42,12 +45,25 @@ fn run(options: Options) -> u8 {
 
   // The pool is quiet because each failure is logged with what it was for.
   with County = restored, Http = client.new_pool(quiet: true) {
-    _ = tasks.all(
-      () => Importer { expected, source, saved }.run(options.downloads, options.interval),
-      () => publisher.keep_publishing(outlet, options.interval),
-    )
+    (exit_code, _) = sockets.until_signal([:int, :term], 2 * last_publish_limit, () => {
+      _ = tasks.all(
+        () => Importer { expected, source, saved }.run(options.downloads, options.interval),
+        () => publisher.keep_publishing(outlet, options.interval),
+      )
+      finish(outlet)
+    })
+
+    exit_code
+  }
+}
+
+// Everything that was imported is already on disk, but the public may not have the last of it.
+fn finish(outlet: Publishing) -> u8 {
+  tasks.uncanceled(last_publish_limit, () => publisher.publish(outlet)) catch e {
+    return io.report(1, "stopped, and the published totals may be behind until the next run: {e}")
   }
 
+  Log.line("stopped, with everything that was imported published")
   0
 }
 

@@ -4,7 +4,8 @@ import json
 import sha256
 import server/scenarios {
   Behavior, FakeResponse, HostProcess, PeerRequest, Peers, becomes_true, checkpoint, peer_address,
-  read_file, run_command, set_peer, set_peer_behavior, start_command, wait, write_file,
+  read_file, run_command, set_disk_fault, set_peer, set_peer_behavior, start_command, wait,
+  write_file,
 }
 import ./samples { election_file, sound_file, unsound_file }
 
@@ -350,5 +351,86 @@ test "a snapshot that's held up on its way doesn't displace a newer one" {
     expect_public("p1@3 Ada=30")
     wait(2m)
     expect public_view() == "p1@3 Ada=30"
+  })
+}
+
+// ## Stopping, and picking up the work
+
+test "a signal stops it at once, and a later run fetches only what's left" {
+  with_services(() => {
+    Peers.add(sound("p1", 1, 10))
+    Peers.add(unsound("p2", 1, 200))
+    Peers.add(Upload { ..sound("p3", 1, 4000), mishaps: [FakeResponse { delay_ms: 3_600_000 }] })
+    first = start_worker("--interval 1m")
+    wait(3s)
+    first.signal(each(:term, :int))
+    expect first.wait_for_exit(1s) == 0
+    expect public_view() == "p1@1 p2@1! Ada=10"
+
+    since = checkpoint()
+    _ = start_worker()
+    expect_public("p1@1 p2@1! p3@1 Ada=4010")
+    expect since.outgoing_calls("GET /elections/e1/results/").size == 1
+  })
+}
+
+test "it says so if it stops with results unpublished, and a later run needs only its folder" {
+  with_services(() => {
+    Peers.add(sound("p1", 1, 10))
+    set_peer("publishing", each(:stall, :down))
+    first = start_worker()
+    wait(3s)
+    first.signal(:term)
+    expect first.wait_for_exit(6s) == 1
+    expect first.stderr().contains("the published totals may be behind")
+
+    set_peer("publishing", :ok)
+    set_peer("collection", :down)
+    _ = start_worker()
+    expect_public("p1@1 Ada=10")
+  })
+}
+
+test "a run that has lost its folder publishes nothing until it has caught up" {
+  with_services(() => {
+    Peers.add(sound("p1", 1, 10))
+    Peers.add(Upload { ..sound("p2", 1, 200), is_sound: each(true, false), delay_ms: 20_000 })
+    first = start_worker("--timeout 1m")
+    wait(30s)
+    first.signal(:kill)
+    published = Peers.snapshots.size
+
+    Peers.add(sound("p1", 2, 11))
+    second = start_command("election.json elsewhere --timeout 1m")
+    wait(15s)
+    expect Peers.snapshots.size == published
+    expect second.stderr().contains("a newer revision of p2 is public")
+
+    expect becomes_true(15s, () => public_view().starts_with("p1@2 p2@1"))
+  })
+}
+
+test "a file isn't counted while the disk is full, and is once there's room" {
+  with_services(() => {
+    worker = start_worker()
+    expect_public("Ada=0")
+
+    set_disk_fault(:full)
+    Peers.add(sound("p1", 1, 10))
+    wait(20s)
+    expect public_view() == "Ada=0" and worker.stderr().contains("it can't be saved")
+
+    set_disk_fault(:ok)
+    expect_public("p1@1 Ada=10", 40s)
+  })
+}
+
+test "a saved file that was damaged is fetched again" {
+  with_services(() => {
+    Peers.add(sound("p1", 1, 10))
+    write_file("state/e1/p1.1.json", "damaged")
+    set_peer("publishing", :down)
+    expect logs(start_worker(), 5s, "p1 revision 1 is counted")
+    expect read_file("state/e1/p1.1.json") == sound_file("p1", 1, 10)
   })
 }
