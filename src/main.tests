@@ -434,3 +434,51 @@ test "a saved file that was damaged is fetched again" {
     expect read_file("state/e1/p1.1.json") == sound_file("p1", 1, 10)
   })
 }
+
+// ## Any failure at any point
+// The fake publishing service checks the rules on each snapshot that it's sent.
+
+fn send_in_results() {
+  Peers.add(Upload { ..sound("p1", 1, 10), delay_ms: 2500 })
+  Peers.add(sound("p2", 1, 200))
+  wait(500ms)
+  Peers.add(sound("p1", 2, 20))
+  Peers.add(unsound("p2", 2, 300))
+  wait(3s)
+}
+
+fn stop(worker: HostProcess) {
+  worker.signal(:term)
+  expect worker.wait_for_exit(10s) is not none
+}
+
+test "whatever fails, no snapshot breaks a rule, and a later run finishes the work" {
+  with_services(() => {
+    simulate(() => {
+      worker = start_worker("--interval 1s")
+      send_in_results()
+      stop(worker)
+    })
+
+    _ = start_worker()
+    expect_public("p1@2 p2@2! Ada=20", 1m)
+  })
+}
+
+test "two workers can run at once, in the same folder or not, while calls fail" {
+  folder = each("state", "elsewhere")
+  with_services(() => {
+    for name in ["collection", "publishing"] { set_peer(name, :flaky(30)) }
+    simulate(only: [], () => {
+      _ = start_worker("--interval 1s --timeout 3s")
+      _ = start_command("election.json {folder} --interval 700ms --timeout 3s")
+      send_in_results()
+      wait(5s)
+    })
+
+    for name in ["collection", "publishing"] { set_peer(name, :ok) }
+    expect_public("p1@2 p2@2! Ada=20", 1m)
+    wait(35s)  // A call that failed may still take effect in this time.
+    expect public_view() == "p1@2 p2@2! Ada=20"
+  })
+}
