@@ -41,11 +41,17 @@ fn Importer.keep_listing(self, interval: Duration) {
 
 fn Importer.plan_downloads(self, edit warned: Set<Text>) {
   listing = @source.list(@expected)
-  for problem in listing.skipped {
+  files = listing.latest.values()
+
+  // The service may just be lagging, but the folder may also hold a rehearsal's files.
+  outdated = files
+    .filter(id => County.is_past(id))
+    .map(id => "{id.precinct} revision {id.revision} is older than the one that's saved")
+  for problem in listing.skipped + outdated {
     if warned.add(problem) { Log.line("skipped a listed file: {problem}") }
   }
 
-  Downloads.plan(listing.latest.values().filter(id => County.needs(id)), Clock.monotonic())
+  Downloads.plan(files.filter(id => County.needs(id)), Clock.monotonic())
   planned.wake_all()
 }
 

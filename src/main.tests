@@ -425,6 +425,23 @@ test "a file isn't counted while the disk is full, and is once there's room" {
   })
 }
 
+test "a listing that's behind the folder changes nothing, and the clerk is told once" {
+  with_services(() => {
+    Peers.add(sound("p1", 1, 10))
+    Peers.add(sound("p1", 2, 20))
+    worker = start_worker()
+    expect_public("p1@2 Ada=20")
+
+    stale = `{"results":[{"precinct":"p1","revision":1,"sha256":""}]}`
+    set_peer_behavior("collection", Behavior { body: stale })
+    since = checkpoint()
+    wait(1m)
+    expect public_view() == "p1@2 Ada=20"
+    expect since.outgoing_calls("GET /elections/e1/results/").is_empty()
+    expect worker.stderr().count("p1 revision 1 is older than the one that's saved") == 1
+  })
+}
+
 test "a saved file that was damaged is fetched again" {
   with_services(() => {
     Peers.add(sound("p1", 1, 10))

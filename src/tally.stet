@@ -33,6 +33,10 @@ pub fn Tally.needs(self, listed: FileId) -> Bool {
   listed.revision > held.revision
 }
 
+pub fn Tally.is_past(self, listed: FileId) -> Bool {
+  @reports.get(listed.precinct) is some(held) and held.revision > listed.revision
+}
+
 // Replaces all that's known of the precinct with this file, sound or not, and returns the new
 // report. Returns none if a newer revision has already arrived.
 pub fn Tally.receive(edit self, precinct: Text, revision: Revision, file: [u8]) -> Report? {
