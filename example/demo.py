@@ -1,0 +1,44 @@
+#!/usr/bin/env python3
+# example/demo.py PROGRAM
+# Plays a short election night against the built worker, and prints the last snapshot.
+import json
+import os
+import pathlib
+import subprocess
+import sys
+import tempfile
+import time
+
+here = pathlib.Path(__file__).parent
+sys.path.append(str(here.parent / "test"))
+from services import Services
+
+services = Services(0)
+
+
+def send(precinct, revision, cast, ada, ben, delay=0):
+    contests = {
+        "Mayor": {"votes": {"Ada Okafor": ada, "Ben Lund": ben}, "blank": 3, "spoiled": 1},
+        "School levy": {"votes": {"Yes": cast - 60, "No": 50}, "blank": 10, "spoiled": 0},
+    }
+    services.add({"precinct": precinct, "revision": revision, "ballots_cast": cast, "contests": contests}, delay)
+    time.sleep(1)
+
+
+url = f"http://127.0.0.1:{services.server_port}"
+settings = {"COLLECTION_URL": url, "COLLECTION_TOKEN": "demo", "PUBLISHING_URL": url, "PUBLISHING_TOKEN": "demo"}
+with tempfile.TemporaryDirectory() as folder:
+    command = [sys.argv[1], here / "election.json", folder, "--interval", "300ms"]
+    worker = subprocess.Popen(command, env=os.environ | settings)
+    try:
+        send("north", 1, 204, 120, 80, delay=3)  # Its correction overtakes it.
+        send("north", 2, 204, 110, 90)
+        send("south", 1, 154, 70, 88)  # This doesn't add up, and is corrected.
+        send("harbor", 1, 104, 45, 55)
+        send("south", 2, 154, 70, 80)
+        send("harbor", 2, 104, 54, 55)  # This correction doesn't add up.
+    finally:
+        worker.terminate()
+        worker.wait()
+
+print(json.dumps(services.snapshots[-1], indent=2))
