@@ -33,6 +33,11 @@ type Period = Duration where it > 0s, "must be more than 0s"
 
 const last_publish_limit = 5s
 
+// A file is counted only as it's saved or read back from disk, and one function does all
+// publishing.
+claim never uses County.receive except [Importer.import_file, Archive.restore]
+claim never uses Publishing.put except [publisher.publish]
+
 fn run(options: Options) -> u8 {
   expected = settings.json_file<Election>(options.election.path())
   source = Collection.from_env(expected.id, options.timeout)

@@ -66,6 +66,15 @@ pub fn judge(expected: Election, precinct: Str, revision: Revision, file: [u8]) 
     is_sound(figures, expected) and figures.precinct == precinct and figures.revision == revision
   }
 
+  // The figures are the ones that were read, and sound ones are never turned away.
+  claim every json.decode_strict<Figures>(_, _, _) returned found {
+    if is_sound(found, expected) and found.precinct == precinct and found.revision == revision {
+      result is :sound(figures) and identical(figures, found)
+    } else {
+      result is :unsound(_)
+    }
+  }
+
   figures = json.decode_strict<Figures>(file) catch e {
     return :unsound("the file can't be read: {e}")
   }
