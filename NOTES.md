@@ -12,3 +12,16 @@
 4. Every snapshot lists each expected precinct once: as counted, or as missing with the reason.
 5. Stopping the worker loses nothing, even by a crash or a power cut. A later run picks up the work.
 6. A stalled or failing call doesn't hold up the other precincts. Once the services work again, the latest results get published.
+
+## Other rules
+- The first snapshot is published at once, even if no precinct has reported. After that, one is sent only when it differs from the published one.
+- A failed call is retried for as long as the worker runs, even after a 401 or a 404, and each failure is logged. A listing or a snapshot is tried again after the interval, and a download after 1 s, doubling up to 30 s.
+- After a failed download, its slot rests for 1 s. A Retry-After lengthens that rest, or the wait before the next listing or snapshot, up to 5 minutes.
+- A download that has the wrong hash, is over 16 MiB or can't be saved counts as failed, and doesn't quarantine its precinct.
+- Only a precinct's highest listed revision is fetched. Revisions can't be withdrawn: if the listing drops one or goes back, the saved one stays, so give a rehearsal its own election id or folder.
+- A listed file that's for an unexpected precinct, is older than the saved one or has an unreadable entry is skipped, and logged once.
+- If a saved file doesn't have the hash that's listed for its revision, it's fetched again and replaced. Until then, the saved copy is judged as it stands.
+- The election file is read at the start. Saved files are judged again then, so mending it and restarting lifts a quarantine that it caused.
+- A worker that has an older revision of some precinct than the public does, as after its folder is lost, publishes nothing until it has caught up. It logs which precinct it's waiting for.
+- Two workers may run at once, but need the same election file, or each keeps replacing the other's snapshot.
+- Precinct ids have to differ by more than case.

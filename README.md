@@ -1,2 +1,65 @@
 # Precincts
-A worker that imports precinct election results, and publishes the county's totals. SPEC.md describes it.
+A worker for election night. It fetches precincts' result files from a collection service, several at a time, and sends snapshots of the county's totals to a publishing service. A correction replaces all of a precinct's figures at once. A precinct whose latest revision doesn't add up is quarantined: it's listed as missing, with the reason, until a sound correction arrives.
+
+## Running it
+Build it, and watch it play a short night against stand-ins for both services (this needs Python 3.10):
+
+    stet build
+    example/demo.py tmp/main
+
+With real services, whose URLs have to be https unless they're on this machine:
+
+    export COLLECTION_URL=https://collect.example COLLECTION_TOKEN=secret
+    export PUBLISHING_URL=https://publish.example PUBLISHING_TOKEN=secret
+    tmp/main example/election.json data
+
+The first operand lists the expected precincts and contests, as [example/election.json](example/election.json) does. The election's and the precincts' ids have up to 100 ASCII letters, digits, hyphens or underscores. The second is a folder, where each download is kept as `ELECTION/PRECINCT.REVISION.json`.
+
+| Option | Default | |
+|-|-|-|
+| `--downloads N` | 8 | How many files to fetch at once, up to 500 |
+| `--interval TIME` | 5s | How often to look for new results, and to publish any change |
+| `--timeout TIME` | 10s | How long a whole call may take before it's given up and tried again later |
+
+It logs to standard error, and runs until Ctrl-C or SIGTERM, since a correction can always come. Then it drops unfinished downloads, and takes up to 5 s to publish what it has. It exits with 0 if that worked, 1 if the published totals may be behind, and 2 if it couldn't start. Run the same command again to pick up the work, even after a crash.
+
+## The services
+Each call has its service's token in `Authorization: Bearer`, and each path begins with `/elections/ID`.
+
+| Service | Call | Reply |
+|-|-|-|
+| Collection | `GET /results` | `{"results": [{"precinct": "north", "revision": 2, "sha256": "…"}]}`, with the file's hash in lower-case hex. Older revisions may be listed too |
+| Collection | `GET /results/PRECINCT/REVISION` | That file, which never changes |
+| Publishing | `GET /snapshots/latest` | `{"sequence": 6, "snapshot": {…}}`, or 404 if there's none |
+| Publishing | `PUT /snapshots/SEQUENCE` | 2xx, and the body becomes the latest snapshot. **It has to be refused with 409 unless SEQUENCE is the next number,** counting from 1 |
+
+A result file has every contest and choice, and nothing else. Revisions count from 1, and counts are whole numbers from 0 to 4,294,967,295.
+
+    {"precinct": "north", "revision": 2, "ballots_cast": 204, "contests": {
+      "Mayor": {"votes": {"Ada Okafor": 110, "Ben Lund": 90}, "blank": 3, "spoiled": 1},
+      "School levy": {"votes": {"Yes": 144, "No": 50}, "blank": 10, "spoiled": 0}}}
+
+A snapshot gives the revision of each precinct that's counted or quarantined.
+
+    {"ballots_cast": 204,
+     "contests": [
+       {"name": "Mayor", "votes": {"Ada Okafor": 110, "Ben Lund": 90}, "blank": 3, "spoiled": 1},
+       {"name": "School levy", "votes": {"Yes": 144, "No": 50}, "blank": 10, "spoiled": 0}],
+     "counted": {"north": 2},
+     "missing": {
+       "south": {"revision": 1, "reason": "Mayor: 158 votes + 3 blank + 1 spoiled = 162, but 154 ballots were cast"},
+       "harbor": {"reason": "no results have arrived"},
+       "ridge": {"reason": "no results have arrived"}}}
+
+## What's proved
+- A file that can be read is accepted just when it's marked with the right precinct and revision, has the ballot's contests and choices, and each contest's votes plus blank and spoiled ballots equal the ballots cast (src/results.stet).
+- An arriving file replaces everything that's held for its precinct, and nothing of another's, unless a newer revision is held. Within a run, no precinct goes back to an older revision (src/tally.stet).
+- Each total in a snapshot is the sum over the precincts whose latest revision to arrive is sound, and the county's ballots add up too. Each expected precinct is listed as counted, or else as missing with the reason (src/snapshot.stet).
+- Only such a snapshot is sent. It's sent under the number after the one that the service last showed, and none of its precincts is at an older revision than in that one (src/publisher.stet). So the public never sees a precinct go back, provided that the service refuses other numbers.
+- A download is counted only after its save has succeeded (src/importer.stet).
+
+## What's checked as it runs
+That the election lists no precinct, contest or choice twice, and that each download has its listed hash.
+
+## What's only tested
+The JSON that's sent, the wording of reasons, choosing what to download, timeouts, retries, stopping, restoring from the folder, and that results get published in the end. src/main.tests runs the whole worker against fake services, with lost and late calls, kills, power cuts, a full disk and a second worker, and checks every snapshot that's sent. test/large_county.py runs the built program on 5,000 precincts and 30 contests, which takes it a few seconds and about 75 MB.
