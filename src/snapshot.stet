@@ -76,7 +76,12 @@ fn add_up(contest: Contest, sound: [read Figures]) -> ContestTotals {
   proof totals_add_up(contest, sound)
 
   var votes = Map<Text, Int>()
-  for choice in contest.choices {
+  for at, choice in contest.choices {
+    invariant every done in contest.choices[..at] {
+      votes.get(done) is some(total)
+        and total == sound.sum(figures => votes_in(figures, contest.name, done))
+    }
+
     votes[choice] = sound.sum(figures => Int(figures.contests[contest.name].votes[choice]))
   }
 
