@@ -65,10 +65,11 @@ fn Importer.keep_downloading(self) {
     @import_file(id) catch e {
       if tasks.is_canceled() { return }
       Log.line("can't import {id.precinct} revision {id.revision}, and will try again: {e}")
-      Downloads.retry_later(id, Clock.monotonic())
+      Downloads.retry_later(id, Clock.monotonic(), pacing.requested_wait(e))
 
-      // Without a pause, a service that's down would be asked for every precinct in a burst.
-      _ = tasks.sleep(pacing.after_failure(e, schedule.first_retry_delay))
+      // Without a pause, a service that's down would be asked for every precinct in a burst. It
+      // has to be short whatever the reply says, since the other precincts need this slot.
+      _ = tasks.sleep(schedule.first_retry_delay)
       continue
     }
 

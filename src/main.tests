@@ -239,10 +239,11 @@ test "it outlasts a collection service that's down or stalled" {
 
 test "it waits as long as a busy service asks, up to five minutes" {
   (asked, waited) = each((60, 1m), (80_000, 5m))
+  options = each("", "--downloads 1")
   with_services(() => {
     busy = FakeResponse { status: 429, headers: [("retry-after", "{asked}")] }
     Peers.add(Upload { ..sound("p1", 1, 10), mishaps: [busy] })
-    worker = start_worker("--downloads 1")
+    worker = start_worker(options)
     expect not logs(worker, waited - 1s, "is counted")
     expect logs(worker, 5s, "is counted")
   })
@@ -311,6 +312,23 @@ test "a precinct whose file always stalls doesn't hold up the others" {
     wait(2s)
     Peers.add(sound("p2", 1, 200))
     expect_public("p2@1 Ada=200", 20s)
+  })
+}
+
+test "a precinct whose file always asks for a long wait doesn't hold up the others" {
+  (status, options) = (each(429, 503), each("", "--downloads 1"))
+  with_services(() => {
+    busy = FakeResponse { status, headers: [("retry-after", "300")] }
+    Peers.add(Upload { ..sound("p1", 1, 10), mishaps: List.filled(20, busy) })
+    since = checkpoint()
+    _ = start_worker(options)
+    wait(110s)
+    Peers.add(sound("p2", 1, 200))
+    expect_public("p2@1 Ada=200")
+    expect since.outgoing_calls("GET /elections/e1/results/p1/").size == 1
+
+    Peers.add(sound("p1", 2, 20))  // Nor does its own correction wait.
+    expect_public("p1@2 p2@1 Ada=220")
   })
 }
 

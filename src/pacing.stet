@@ -4,6 +4,10 @@ import error
 // A mistaken Retry-After mustn't stop the count for the rest of the night.
 const longest_requested_wait = 5m
 
+pub fn requested_wait(failure: error.Error) -> Duration {
+  min(failure.wait(), longest_requested_wait)
+}
+
 pub fn after_failure(failure: error.Error, usual: Duration) -> Duration {
-  max(usual, min(failure.wait(), longest_requested_wait))
+  max(usual, requested_wait(failure))
 }

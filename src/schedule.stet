@@ -38,9 +38,11 @@ pub fn Schedule.finish(edit self, file: FileId) {
   _ = @wanted.swap_remove(file)
 }
 
-pub fn Schedule.retry_later(edit self, file: FileId, now: MonotonicTime) {
+// `requested` is how long the service asked to be left alone. Only this file waits for that.
+pub fn Schedule.retry_later(edit self, file: FileId, now: MonotonicTime, requested: Duration) {
   @running.swap_remove(file)
   edit turn = @wanted.get(file) else return
   turn.failures += 1
-  turn.due = now + backoff.delay_after(turn.failures, first_retry_delay, longest_retry_delay)
+  usual = backoff.delay_after(turn.failures, first_retry_delay, longest_retry_delay)
+  turn.due = now + max(usual, requested)
 }

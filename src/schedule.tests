@@ -25,7 +25,7 @@ test "each failure doubles the delay, up to 30 s, and a new listing doesn't rese
   var downloads = planned([file], now)
   for delay in [1s, 2s, 4s, 8s, 16s, 30s, 30s] {
     expect downloads.start(now) == file
-    downloads.retry_later(file, now)
+    downloads.retry_later(file, now, requested: 0s)
     downloads.plan([file], now)
     now += delay
     expect downloads.start(now - 1ms) is none
@@ -40,7 +40,7 @@ test "a correction doesn't wait for the revision before it, which isn't tried ag
   downloads.plan([id_of("p1", 2)], now)
   expect downloads.start(now) == id_of("p1", 2)
 
-  downloads.retry_later(id_of("p1", 1), now)
+  downloads.retry_later(id_of("p1", 1), now, requested: 0s)
   expect downloads.start(now + 1h) is none
 }
 
@@ -49,7 +49,7 @@ test "a new file goes ahead of one that has failed" {
   var downloads = planned([id_of("p1", 1), id_of("p2", 1)], now)
   expect downloads.start(now) == id_of("p1", 1)
 
-  downloads.retry_later(id_of("p1", 1), now)
+  downloads.retry_later(id_of("p1", 1), now, requested: 0s)
   expect downloads.start(now + 1h) == id_of("p2", 1)
   expect downloads.start(now + 1h) == id_of("p1", 1)
 }
