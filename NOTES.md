@@ -16,6 +16,7 @@
 ## Other rules
 - The first snapshot is published at once, even if no precinct has reported. After that, one is sent only when it differs from the published one.
 - A failed call is retried for as long as the worker runs, even after a 401 or a 404, and each failure is logged. A listing or a snapshot is tried again after the interval, and a download after 1 s, doubling up to 30 s.
+- A free slot takes a file that hasn't been tried yet, or else the failed one that's longest overdue.
 - After a failed download, its slot rests for 1 s. A Retry-After lengthens the wait for the call that got it, up to 5 minutes: that one file, the next listing or the next snapshot.
 - A download that has the wrong hash, is over 16 MiB or can't be saved counts as failed, and doesn't quarantine its precinct.
 - Only a precinct's highest listed revision is fetched. Revisions can't be withdrawn: if the listing drops one or goes back, the saved one stays, so give a rehearsal its own election id or folder.

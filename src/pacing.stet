@@ -5,6 +5,8 @@ import error
 const longest_requested_wait = 5m
 
 pub fn requested_wait(failure: error.Error) -> Duration {
+  claim result <= 5m
+
   min(failure.wait(), longest_requested_wait)
 }
 

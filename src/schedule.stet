@@ -14,17 +14,46 @@ pub fn Schedule.new() -> Schedule { Schedule {} }
 
 // Makes these the only files that are wanted. One that has been failing keeps its delay.
 pub fn Schedule.plan(edit self, files: [FileId], now: MonotonicTime) {
+  claim every file in files {
+    @wanted.get(file) == ((old @wanted).get(file) else Turn { due: now })
+  }
+
+  claim identical(@running, old @running)
+
   @wanted = Map.of(files, file => (file, @wanted.get(file) else Turn { due: now }))
 }
 
-// Hands out a file that's due. Those that have failed least go first, so that a few which always
-// stall can't keep the rest waiting.
+// Hands out a file that's due: a new one, or else the one that's longest overdue. So a few files
+// that always stall can't keep the rest waiting.
 pub fn Schedule.start(edit self, now: MonotonicTime) -> FileId? {
-  var best: (FileId, Size)? = none
+  // A slot never stands idle while some file is ready.
+  claim if result is none {
+    every file, _ in old @wanted { not is_ready(old self, file, now) }
+  }
+
+  claim if result is some(chosen) {
+    is_ready(old self, chosen, now) and every file, turn in @wanted {
+      not (is_ready(old self, file, now) and goes_before(turn, @wanted[chosen]))
+    }
+  }
+
+  claim identical(@wanted, old @wanted)
+
+  var best: (FileId, Turn)? = none
   for file, turn in @wanted {
+    invariant every seen, its_turn in @wanted {
+      if not _rest.has(seen) and is_ready(self, seen, now) {
+        its_turn.failures > 0 and best is some((_, first)) and first.due <= its_turn.due
+      }
+    }
+
+    invariant if best is some((chosen, first)) {
+      is_ready(self, chosen, now) and @wanted[chosen] == first
+    }
+
     if turn.due > now or @running.has(file) { continue }
-    if best is some((_, failures)) and failures <= turn.failures { continue }
-    best = (file, turn.failures)
+    if turn.failures > 0 and best is some((_, other)) and other.due <= turn.due { continue }
+    best = (file, turn)
     if turn.failures == 0 { break }
   }
 
@@ -34,15 +63,36 @@ pub fn Schedule.start(edit self, now: MonotonicTime) -> FileId? {
 }
 
 pub fn Schedule.finish(edit self, file: FileId) {
+  claim every other: FileId {
+    other == file or @wanted.get(other) == (old @wanted).get(other)
+  }
+
   @running.swap_remove(file)
   _ = @wanted.swap_remove(file)
 }
 
 // `requested` is how long the service asked to be left alone. Only this file waits for that.
 pub fn Schedule.retry_later(edit self, file: FileId, now: MonotonicTime, requested: Duration) {
+  // A failure delays no other file, and this one gets another turn.
+  claim every other: FileId {
+    other == file or @wanted.get(other) == (old @wanted).get(other)
+  }
+
+  claim if (old @wanted).has(file) { is_ready(self, file, now + max(30s, requested)) }
+
   @running.swap_remove(file)
   edit turn = @wanted.get(file) else return
   turn.failures += 1
   usual = backoff.delay_after(turn.failures, first_retry_delay, longest_retry_delay)
   turn.due = now + max(usual, requested)
+}
+
+// ## Terms for the claims
+
+spec fn is_ready(schedule: Schedule, file: FileId, now: MonotonicTime) -> Bool {
+  schedule.wanted.get(file) is some(turn) and turn.due <= now and not schedule.running.has(file)
+}
+
+spec fn goes_before(turn: Turn, other: Turn) -> Bool {
+  other.failures > 0 and (turn.failures == 0 or turn.due < other.due)
 }

@@ -53,3 +53,25 @@ test "a new file goes ahead of one that has failed" {
   expect downloads.start(now + 1h) == id_of("p2", 1)
   expect downloads.start(now + 1h) == id_of("p1", 1)
 }
+
+test "a file that has failed all night still gets its turn among ones that keep stalling" {
+  var now = Clock.monotonic()
+  veteran = id_of("p0", 1)
+  var downloads = planned([veteran], now)
+  for _ in 0..100 {
+    expect downloads.start(now) == veteran
+    downloads.retry_later(veteran, now, requested: 0s)
+    now += 30s
+  }
+
+  // With one slot, these five take longer than any delay, so one of them is always due.
+  stalling = ["p1", "p2", "p3", "p4", "p5"].map(name => id_of(name, 1))
+  downloads.plan(stalling + [veteran], now)
+  for file in stalling {
+    expect downloads.start(now) == file
+    now += 10s
+    downloads.retry_later(file, now, requested: 0s)
+  }
+
+  expect downloads.start(now) == veteran
+}
