@@ -4,6 +4,7 @@
 - **Does every precinct vote in every contest?** The spec compares each contest with "the ballots cast", so we assume one ballot for the whole county. A file that leaves out a contest is quarantined.
 - **What counts while a correction is listed but can't be downloaded yet?** We keep the newest revision that has arrived, and its number is in each snapshot. The other choice is to list the precinct as missing, which would make the totals dip at every correction.
 - **What if the latest revision can't be checked at all,** because it's unreadable or names other contests or choices? We quarantine the precinct, as if its ballots didn't add up.
+- **May a precinct be taken out of the election file once it has public results?** We assume that it's a slip. The worker publishes nothing, and logs the precinct, until it's put back. One that has never reported can be taken out.
 
 ## Rules that must always hold
 1. A snapshot's totals are the sum of one whole revision from each precinct that it counts. No vote is counted twice, and no two revisions are mixed.

@@ -428,6 +428,44 @@ test "a run that has lost its folder publishes nothing until it has caught up" {
   })
 }
 
+test "a precinct that the public has can't be dropped from the election file" {
+  (report, view) =
+    each((sound("p2", 1, 200), "p1@1 p2@1 Ada=210"), (unsound("p2", 1, 200), "p1@1 p2@1! Ada=10"))
+  with_services(() => {
+    for upload in [sound("p1", 1, 10), report] { Peers.add(upload) }
+    first = start_worker()
+    expect_public(view)
+    stop(first)
+
+    write_file("election.json", election_file.replace(`"p2", `, ""))
+    since = checkpoint()
+    second = start_worker()
+    wait(1m)
+    expect since.outgoing_calls("PUT").is_empty()
+    expect second.stderr().contains("p2 has public results, but isn't in the election file")
+    stop(second)
+
+    write_file("election.json", election_file)
+    Peers.add(sound("p2", 2, 300))
+    _ = start_worker()
+    expect_public("p1@1 p2@2 Ada=310")
+  })
+}
+
+test "a precinct that was expected by mistake, and never reported, can be dropped" {
+  with_services(() => {
+    write_file("election.json", election_file.replace(`"p3"`, `"p3", "p4"`))
+    first = start_worker()
+    expect becomes_true(5s, () => Peers.snapshots.any(body => body.contains("p4")))
+    stop(first)
+
+    write_file("election.json", election_file)
+    _ = start_worker()
+    wait(5s)
+    expect Peers.snapshots.size == 2 and not Peers.snapshots[1].contains("p4")
+  })
+}
+
 test "a file isn't counted while the disk is full, and is once there's room" {
   with_services(() => {
     worker = start_worker()

@@ -42,6 +42,10 @@ pub fn publish(service: Publishing) {
   if shown is some(public) {
     if current == public.snapshot { return }
     if current.precinct_behind(public.snapshot) is some(precinct) {
+      if not current.has(precinct) {
+        fail error.other("precinct {precinct} has public results, but isn't in the election file")
+      }
+
       fail error.other(
         "a newer revision of {precinct} is public, and hasn't been imported here yet"
       )

@@ -97,35 +97,40 @@ fn add_up(contest: Contest, sound: [read Figures]) -> ContestTotals {
 pub fn Snapshot.precinct_behind(self, other: Snapshot) -> Text? {
   claim (result is none) == is_as_new(self, other)
 
-  for precinct, revision in @counted {
-    if other.revision_of(precinct) > revision { return precinct }
+  for precinct, revision in other.counted {
+    if @revision_of(precinct) < revision { return precinct }
   }
 
-  for precinct, absent in @missing {
-    if other.revision_of(precinct) > (absent.revision else 0) { return precinct }
+  for precinct, absent in other.missing {
+    if @revision_of(precinct) < (absent.revision else 0) { return precinct }
   }
 
   none
 }
 
-// It's 0 for a precinct that hasn't reported.
+pub fn Snapshot.has(self, precinct: Str) -> Bool {
+  @counted.has(precinct) or @missing.has(precinct)
+}
+
+// It's 0 for a precinct that hasn't reported, or isn't listed.
 fn Snapshot.revision_of(self, precinct: Str) -> Int {
   max(@counted.get(precinct) else 0, @missing.get(precinct)?.revision else 0)
 }
 
 // ## Terms for the claims
 
-// No precinct that `new` lists has a later revision in `shown`, whether counted or quarantined.
+// Each precinct that `shown` counts or quarantines is still in `new`, at that revision or a later
+// one.
 pub spec fn is_as_new(new: Snapshot, shown: Snapshot) -> Bool {
-  (every precinct, revision in new.counted { has_none_after(shown, precinct, revision) })
-    and (every precinct, absent in new.missing {
-      has_none_after(shown, precinct, absent.revision else 0)
+  (every precinct, revision in shown.counted { has_reached(new, precinct, revision) })
+    and (every precinct, absent in shown.missing {
+      if absent.revision is some(revision) { has_reached(new, precinct, revision) }
     })
 }
 
-spec fn has_none_after(shown: Snapshot, precinct: Text, revision: Int) -> Bool {
-  not (shown.counted.get(precinct) is some(counted) and counted > revision)
-    and not (shown.missing.get(precinct)?.revision is some(quarantined) and quarantined > revision)
+spec fn has_reached(new: Snapshot, precinct: Text, revision: Int) -> Bool {
+  (new.counted.get(precinct) is some(counted) and counted >= revision)
+    or (new.missing.get(precinct)?.revision is some(quarantined) and quarantined >= revision)
 }
 
 spec fn lists(counted: Revision?, missing: Missing?, report: tally.Report?) -> Bool {
