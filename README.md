@@ -13,7 +13,7 @@ With real services, whose URLs have to be https unless they're on this machine:
     export PUBLISHING_URL=https://publish.example PUBLISHING_TOKEN=secret
     tmp/main example/election.json data
 
-The first operand lists the expected precincts and contests, as [example/election.json](example/election.json) does. The election's and the precincts' ids have up to 100 ASCII letters, digits, hyphens or underscores. The second is a folder, where each download is kept as `ELECTION/PRECINCT.REVISION.json`.
+The first operand lists the expected precincts and contests, as [example/election.json](example/election.json) does. The election's and the precincts' ids have up to 100 ASCII letters, digits, hyphens or underscores. The second is a folder, where each download is kept as `ELECTION/PRECINCT.REVISION.SHA256.json`.
 
 | Option | Default | |
 |-|-|-|

@@ -1,6 +1,8 @@
-// The files that have been downloaded, kept as they came in FOLDER/ELECTION/PRECINCT.REVISION.json.
-// They're all that a later run needs. Each revision has a file of its own, so the order of saves
-// doesn't matter, and nor does a second worker in the same folder.
+// The files that have been downloaded, kept as they came in
+// FOLDER/ELECTION/PRECINCT.REVISION.SHA256.json. They're all that a later run needs. Each revision
+// has a file of its own, so the order of saves doesn't matter, and nor does a second worker in the
+// same folder. The hash is in the name so that it's saved in the same step as the file.
+import codec
 import io
 import ./election { Election }
 import ./results { FileId, Revision }
@@ -14,32 +16,49 @@ pub fn Archive.open(parent: Path, expected: Election) -> Archive {
   Archive { folder }
 }
 
-pub fn Archive.save(self, id: FileId, file: [u8]) { io.save(@path(id.precinct, id.revision), file) }
+pub fn Archive.save(self, id: FileId, file: [u8]) { io.save(@path(id), file) }
 
 // Judges each precinct's newest file again, since the clerk may have mended the election file.
 pub fn Archive.restore(self, expected: Election) -> Tally {
-  var newest = Map<Text, Revision>()
+  // A file that has changed on disk is never counted, and never quarantines its precinct.
+  claim before Tally.receive(_, precinct, revision, contents) {
+    last Archive.read(_, id) returned file
+      and file == contents
+      and id.precinct == precinct
+      and id.revision == revision
+      and id.names(contents)
+  }
+
+  var newest = Map<Text, FileId>()
   for name in io.list_names(@folder) {
-    (precinct, revision) = parse_name(name) else continue
-    newest[precinct] = max(revision, newest.get(precinct) else revision)
+    id = parse_name(name) else continue
+    if id.revision > (newest.get(id.precinct)?.revision else 0) { newest[id.precinct] = id }
   }
 
   var restored = Tally(expected)
   for precinct in expected.precincts {
-    revision = newest.get(precinct) else continue
-    _ = restored.receive(precinct, revision, io.read(@path(precinct, revision)))
+    id = newest.get(precinct) else continue
+    file = @read(id)
+    if id.names(file) {
+      _ = restored.receive(id.precinct, id.revision, file)
+    } else {
+      Log.line("the saved file {file_name(id)} has changed, and will be fetched again")
+      restored.note_damaged(id)
+    }
   }
 
   restored
 }
 
-fn Archive.path(self, precinct: Str, revision: Revision) -> Path {
-  "{@folder}/{precinct}.{revision}.json"
-}
+fn Archive.read(self, id: FileId) -> List<u8> { io.read(@path(id)) }
+
+fn Archive.path(self, id: FileId) -> Path { "{@folder}/{file_name(id)}" }
+
+fn file_name(id: FileId) -> Text { "{id.precinct}.{id.revision}.{id.sha256}.json" }
 
 // Returns none for a name that `save` doesn't write, such as a crash's temporary file.
-fn parse_name(name: Str) -> (Str, Revision)? {
-  (precinct, digits) = (try name.strip_suffix(".json")).cut('.')
-  revision = try Revision.of(try (try digits).to_int())
-  if name == "{precinct}.{revision}.json" { (precinct, revision) } else { none }
+fn parse_name(name: Str) -> FileId? {
+  [precinct, digits, sha256, _] = name.split('.').list() else return none
+  id = FileId { precinct, revision: try Revision.of(try digits.to_int()), sha256 }
+  if name == file_name(id) and codec.from_hex(sha256)?.size == 32 { id } else { none }
 }

@@ -19,8 +19,8 @@ test "a later run gets each precinct's newest revision, sound or not" {
 
   reports = saved.restore(sample_election()).reports
   expect reports.keys() == ["p1", "p2"]
-  expect reports["p1"].revision == 10 and reports["p1"].verdict is :sound(_)
-  expect reports["p2"].revision == 2 and reports["p2"].verdict is :unsound(_)
+  expect reports["p1"].revision == 10 and reports["p1"].verdict is some(:sound(_))
+  expect reports["p2"].revision == 2 and reports["p2"].verdict is some(:unsound(_))
 }
 
 test "other files, and other elections, are left alone" {
@@ -28,7 +28,18 @@ test "other files, and other elections, are left alone" {
   Archive.open("state", other).add("p1", 1, sound_file("p1", 1, ada: 1))
 
   saved = Archive.open("state", sample_election())
-  for name in ["p1.json", "p1.0.json", "p1.07.json", "p1.1.json.bak", ".p1.1.json", "p9.1.json"] {
+  hash = FileId.of("p1", 1, "").sha256
+  for name in [
+    "p1.{hash}.json",
+    "p1.0.{hash}.json",
+    "p1.07.{hash}.json",
+    "p1.1.{hash}.json.bak",
+    ".p1.1.{hash}.json",
+    "p9.1.{hash}.json",
+    "p1.1.{hash}.tmp",
+    "p1.1.json",
+    "p1.1.copy.json",
+  ] {
     io.save("state/e1/{name}", "")
   }
 
@@ -39,6 +50,18 @@ test "mending the election file lifts a quarantine that it caused" {
   misspelled = json.decode<Election>(samples.election_file.replace("Ada", "Adda"))
   saved = Archive.open("state", misspelled)
   saved.add("p1", 1, sound_file("p1", 1, ada: 1))
-  expect saved.restore(misspelled).reports["p1"].verdict is :unsound(_)
-  expect saved.restore(sample_election()).reports["p1"].verdict is :sound(_)
+  expect saved.restore(misspelled).reports["p1"].verdict is some(:unsound(_))
+  expect saved.restore(sample_election()).reports["p1"].verdict is some(:sound(_))
+}
+
+test "a file that has changed isn't judged, and the revision before it doesn't stand in" {
+  saved = Archive.open("state", sample_election())
+  saved.add("p1", 1, sound_file("p1", 1, ada: 1))
+  id = FileId.of("p1", 2, unsound_file("p1", 2, ada: 1))
+  saved.save(id, each(sound_file("p1", 2, ada: 1), "junk", ""))
+
+  var restored = saved.restore(sample_election())
+  expect restored.reports["p1"] == tally.Report { revision: 2, sha256: id.sha256, verdict: none }
+  expect restored.needs(id)
+  expect restored.receive("p1", 1, sound_file("p1", 1, ada: 1)) is none
 }

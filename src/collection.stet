@@ -50,7 +50,7 @@ pub fn Collection.list(self, expected: Election) -> Listing {
 pub fn Collection.download(self, id: FileId) -> List<u8> {
   path: Url = "/elections/{@election}/results/{id.precinct}/{id.revision}"
   response = @api.request(path, web.Request { allow_close_delimited: true })
-  if FileId.of(id.precinct, id.revision, response.body) != id {
+  if not id.names(response.body) {
     fail error.other("the download doesn't have the listed SHA-256")
   }
 

@@ -44,9 +44,8 @@ fn run(options: Options) -> u8 {
   outlet = Publishing.from_env(expected.id, options.timeout)
   saved = Archive.open(options.folder.path(), expected)
   restored = saved.restore(expected)
-  Log.line(
-    "starting with results from {restored.reports.size} of {expected.precincts.size} precincts"
-  )
+  intact = restored.reports.count((_, report) => report.verdict is not none)
+  Log.line("starting with results from {intact} of {expected.precincts.size} precincts")
 
   // The pool is quiet because each failure is logged with what it was for.
   with County = restored, Http = client.new_pool(quiet: true) {

@@ -32,6 +32,10 @@ fn Upload.file(self) -> Text {
   }
 }
 
+fn Upload.hash(self) -> Text { codec.hex(sha256.sha256(@file())) }
+
+fn Upload.saved_as(self) -> Text { "state/e1/{@precinct}.{@revision}.{@hash()}.json" }
+
 shared type Services {
   uploads: List<Upload> = [],
   snapshots: List<Text> = [],  // all that the public has been shown, in order
@@ -52,11 +56,10 @@ Services is Peers {
 
 fn Services.listing(self) -> FakeResponse {
   entries = @uploads.map(upload => {
-    hash = codec.hex(sha256.sha256(upload.file()))
     json.object()
       .put("precinct", upload.precinct)
       .put("revision", upload.revision)
-      .put("sha256", hash)
+      .put("sha256", upload.hash())
       .finish()
   })
 
@@ -192,7 +195,7 @@ test "it downloads each file once, saves it and says what became of it" {
         + `"Mayor: 8 votes + 2 blank + 1 spoiled = 11, but 12 ballots were cast"`,
     ]
     expect since.outgoing_calls("GET /elections/e1/results/").size == 2
-    expect read_file("state/e1/p1.1.json") == sound_file("p1", 1, 10)
+    expect read_file(sound("p1", 1, 10).saved_as()) == sound_file("p1", 1, 10)
   })
 }
 
@@ -498,13 +501,50 @@ test "a listing that's behind the folder changes nothing, and the clerk is told 
   })
 }
 
-test "a saved file that was damaged is fetched again" {
+// Swapping two choices' votes leaves a file that still adds up.
+fn damaged_copies() -> List<Text> {
+  swapped = sound_file("p1", 1, 10).replace(`"Ada": 10, "Ben": 3`, `"Ada": 3, "Ben": 10`)
+  [swapped, unsound_file("p1", 1, 10), "junk"]
+}
+
+test "a saved file that was damaged is fetched again, and the public sees no change" {
+  (upload, view) = each((sound("p1", 1, 10), "p1@1 Ada=10"), (unsound("p1", 1, 10), "p1@1! Ada=0"))
+  damage = each(damaged_copies().filter(file => file != upload.file()))
   with_services(() => {
-    Peers.add(sound("p1", 1, 10))
-    write_file("state/e1/p1.1.json", "damaged")
-    set_peer("publishing", :down)
-    expect logs(start_worker(), 5s, "p1 revision 1 is counted")
-    expect read_file("state/e1/p1.1.json") == sound_file("p1", 1, 10)
+    Peers.add(upload)
+    first = start_worker()
+    expect_public(view)
+    stop(first)
+
+    write_file(upload.saved_as(), damage)
+    set_peer_behavior("collection", Behavior { delay: 300ms })
+    since = checkpoint()
+    second = start_worker()
+    wait(20s)
+    expect since.outgoing_calls("PUT").is_empty()
+    expect second.stderr().contains("has changed, and will be fetched again")
+    expect read_file(upload.saved_as()) == upload.file()
+
+    Peers.add(sound("p1", 2, 20))
+    expect_public("p1@2 Ada=20")
+  })
+}
+
+test "a damaged file that was never public is missing until it's fetched, and holds up no other" {
+  damage = each(damaged_copies())
+  with_services(() => {
+    for upload in [sound("p1", 1, 10), sound("p2", 1, 200)] {
+      Peers.add(upload)
+      write_file(upload.saved_as(), if upload.precinct == "p1" { damage } else { upload.file() })
+    }
+
+    set_peer("collection", :down)
+    _ = start_worker()
+    expect_public("p2@1 Ada=200")
+    expect Peers.snapshots[0].contains(`"p1":{"reason":"its results have to be fetched again"}`)
+
+    set_peer("collection", :ok)
+    expect_public("p1@1 p2@1 Ada=210")
   })
 }
 

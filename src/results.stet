@@ -14,6 +14,8 @@ pub fn FileId.of(precinct: Str, revision: Revision, file: [u8]) -> FileId {
   FileId { precinct, revision, sha256: codec.hex(sha256.sha256(file)) }
 }
 
+pub fn FileId.names(self, file: [u8]) -> Bool { @sha256 == codec.hex(sha256.sha256(file)) }
+
 pub data ContestFigures { votes: Map<Text, u32>, blank: u32, spoiled: u32 }
 
 // One result file. It has all of a precinct's figures, even if it corrects only one.

@@ -1,12 +1,13 @@
 // The county's totals at one instant, as they're published.
 import json { Json }
-import ./election { Contest, Election }
+import ./election { Contest, Election, Id }
 import ./results { Figures, Revision, blank_in, spoiled_in, votes_in }
 import ./tally { Tally }
 
 pub data ContestTotals { name: Text, votes: Map<Text, Int>, blank: Int, spoiled: Int }
 
-// A quarantined precinct has a revision, and one that hasn't reported has none.
+// Only a quarantined precinct has a revision. So one whose saved file is damaged is behind any
+// public snapshot that has its results, and can't take them away.
 pub data Missing { revision: Revision?, reason: Text }
 
 pub data Snapshot {
@@ -19,6 +20,7 @@ pub data Snapshot {
 pub Snapshot is Json
 
 const not_reported = "no results have arrived"
+const damaged = "its results have to be fetched again"
 
 pub fn Snapshot.of(latest: Tally) -> Snapshot {
   // Each precinct is listed as its latest revision deserves, and nothing else is listed.
@@ -28,7 +30,7 @@ pub fn Snapshot.of(latest: Tally) -> Snapshot {
 
   claim every precinct: Text {
     if result.counted.has(precinct) or result.missing.has(precinct) {
-      latest.expected.precincts.has(precinct)
+      latest.expected.precincts.any(expected => expected == precinct)
     }
   }
 
@@ -45,18 +47,31 @@ pub fn Snapshot.of(latest: Tally) -> Snapshot {
   }
 
   var counted = Map<Text, Revision>(), missing = Map<Text, Missing>(), sound = List<read Figures>()
-  for precinct in latest.expected.precincts {
+  for at, precinct in latest.expected.precincts {
+    invariant every figures in sound { results.is_sound(figures, latest.expected) }
+    invariant identical(sound[..], sound_among(latest.expected.precincts[..at], latest))
+    invariant every done in latest.expected.precincts[..at] {
+      lists(counted.get(done), missing.get(done), latest.reports.get(done))
+    }
+
+    invariant every listed: Text {
+      if counted.has(listed) or missing.has(listed) {
+        latest.expected.precincts[..at].any(done => done == listed)
+      }
+    }
+
     report = latest.reports.get(precinct) else {
       missing[precinct] = Missing { revision: none, reason: not_reported }
       continue
     }
 
     match report.verdict {
-      :sound(figures) => {
+      some(:sound(figures)) => {
         counted[precinct] = report.revision
         sound.push(figures)
       }
-      :unsound(reason) => missing[precinct] = Missing { revision: report.revision, reason }
+      some(:unsound(reason)) => missing[precinct] = Missing { revision: report.revision, reason }
+      none => missing[precinct] = Missing { revision: none, reason: damaged }
     }
   }
 
@@ -138,13 +153,17 @@ spec fn lists(counted: Revision?, missing: Missing?, report: tally.Report?) -> B
     else return counted is none and missing == Missing { revision: none, reason: not_reported }
 
   match latest.verdict {
-    :sound(_) => counted == latest.revision and missing is none
-    :unsound(reason) => counted is none and missing == Missing { revision: latest.revision, reason }
+    some(:sound(_)) => counted == latest.revision and missing is none
+    some(:unsound(reason)) => counted is none
+      and missing == Missing { revision: latest.revision, reason }
+    none => counted is none and missing == Missing { revision: none, reason: damaged }
   }
 }
 
-spec fn sound_figures(latest: Tally) -> [Figures] {
-  latest.expected.precincts.filter_map(precinct => {
+spec fn sound_figures(latest: Tally) -> [Figures] { sound_among(latest.expected.precincts, latest) }
+
+spec fn sound_among(precincts: [Id], latest: Tally) -> [Figures] {
+  precincts.filter_map(precinct => {
     if latest.reports.get(precinct)?.verdict is some(:sound(figures)) { figures } else { none }
   })
 }

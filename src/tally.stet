@@ -3,12 +3,13 @@ import ./election { Election }
 import ./snapshot { Snapshot }
 import ./results { FileId, Revision, Verdict }
 
-pub data Report { revision: Revision, sha256: Text, verdict: Verdict }
+// There's no verdict while the saved file is damaged, since nobody can tell what it said.
+pub data Report { revision: Revision, sha256: Text, verdict: Verdict? }
 
 pub type Tally { pub readonly expected: Election, pub readonly reports: Map<Text, Report> = Map() }
   // Only sound figures are kept, and only under their own precinct and revision.
   claim every precinct, report in @reports {
-    if report.verdict is :sound(figures) {
+    if report.verdict is some(:sound(figures)) {
       results.is_sound(figures, @expected)
         and figures.precinct == precinct
         and figures.revision == report.revision
@@ -25,11 +26,13 @@ pub fn Tally.new(take expected: Election) -> Tally { Tally { expected } }
 
 pub fn Tally.snapshot(self) -> Snapshot { Snapshot.of(self) }
 
-// Whether a listed file is worth downloading. If the one that's held has the same revision and
-// another hash, it was damaged or changed on disk, and the service's copy replaces it.
+// Whether a listed file is worth downloading.
 pub fn Tally.needs(self, listed: FileId) -> Bool {
   held = @reports.get(listed.precinct) else return true
-  if listed.revision == held.revision { return listed.sha256 != held.sha256 }
+  if listed.revision == held.revision {
+    return held.verdict is none or listed.sha256 != held.sha256
+  }
+
   listed.revision > held.revision
 }
 
@@ -65,4 +68,11 @@ pub fn Tally.receive(edit self, precinct: Text, revision: Revision, file: [u8]) 
 
   @reports[precinct] = report
   report
+}
+
+// Remembers which file had arrived, so that no older one is counted in its place.
+pub fn Tally.note_damaged(edit self, id: FileId) {
+  if not @reports.has(id.precinct) {
+    @reports[id.precinct] = Report { revision: id.revision, sha256: id.sha256, verdict: none }
+  }
 }

@@ -2,7 +2,7 @@ import ./samples { sample_election, sound_file, unsound_file }
 
 // The ballots that count for p1, if any do.
 fn Tally.ballots(self) -> u32? {
-  :sound(figures) = (try @reports.get("p1")).verdict else return none
+  some(:sound(figures)) = (try @reports.get("p1")).verdict else return none
   figures.ballots_cast
 }
 
