@@ -4,10 +4,11 @@
 - **Does every precinct vote in every contest?** The spec compares each contest with "the ballots cast", so we assume one ballot for the whole county. A file that leaves out a contest is quarantined.
 - **What counts while a correction is listed but can't be downloaded yet?** We keep the newest revision that has arrived, and its number is in each snapshot. The other choice is to list the precinct as missing, which would make the totals dip at every correction.
 - **What if the latest revision can't be checked at all,** because it's unreadable or names other contests or choices? We quarantine the precinct, as if its ballots didn't add up.
+- **What if the collection service lists a second file under a revision that has already arrived?** We keep the first, and log once that the second has to be sent as a new revision. A worker that never had the first, as after its folder is lost, can't tell, and publishes the second under the same number. To catch that too, snapshots would have to carry each file's hash.
 - **May a precinct be taken out of the election file once it has public results?** We assume that it's a slip. The worker publishes nothing, and logs the precinct, until it's put back. One that has never reported can be taken out.
 
 ## Rules that must always hold
-1. A snapshot's totals are the sum of one whole revision from each precinct that it counts. No vote is counted twice, and no two revisions are mixed.
+1. A snapshot's totals are the sum of one whole revision from each precinct that it counts. No vote is counted twice, and no two revisions are mixed. A revision that has arrived always stands for the same file.
 2. An older revision never displaces a newer one, in the worker or in what the public sees, however late a download or a snapshot arrives.
 3. Ballots that don't add up are never counted. If a precinct's latest revision is unsound, none of its votes are in the totals, not even an earlier revision's, until a sound correction arrives.
 4. Every snapshot lists each expected precinct once: as counted, or as missing with the reason.

@@ -29,10 +29,12 @@ pub fn Archive.restore(self, expected: Election) -> Tally {
       and id.names(contents)
   }
 
+  // A save that fails may still leave its file. If another then took its revision number, the later
+  // one is the one that was counted.
   var newest = Map<Text, FileId>()
-  for name in io.list_names(@folder) {
-    id = parse_name(name) else continue
-    if id.revision > (newest.get(id.precinct)?.revision else 0) { newest[id.precinct] = id }
+  for entry in io.list(@folder).sorted_by(entry => entry.stat.modified) {
+    id = parse_name(entry.name) else continue
+    if id.revision >= (newest.get(id.precinct)?.revision else 0) { newest[id.precinct] = id }
   }
 
   var restored = Tally(expected)

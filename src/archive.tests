@@ -1,5 +1,6 @@
 import json
 import system { FakeDisk }
+import tasks
 import ./samples { sample_election, sound_file, unsound_file }
 
 with Fs, Disk, FileInfo, FileControl = FakeDisk.new()
@@ -62,6 +63,18 @@ test "a file that has changed isn't judged, and the revision before it doesn't s
 
   var restored = saved.restore(sample_election())
   expect restored.reports["p1"] == tally.Report { revision: 2, sha256: id.sha256, verdict: none }
-  expect restored.needs(id)
+  expect restored.standing(id) == :needed
   expect restored.receive("p1", 1, sound_file("p1", 1, ada: 1)) is none
+}
+
+test "of two files with one revision number, a later run gets the one that was saved last" {
+  (first, second) = each((1, 2), (2, 1))
+  saved = Archive.open("state", sample_election())
+  for ada in [first, second] {
+    saved.add("p1", 1, sound_file("p1", 1, ada))
+    _ = tasks.sleep(1s)
+  }
+
+  expect saved.restore(sample_election()).reports["p1"].sha256
+    == FileId.of("p1", 1, sound_file("p1", 1, second)).sha256
 }

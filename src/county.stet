@@ -2,4 +2,4 @@
 // port, so a snapshot can't see half of a correction.
 import ./tally { Tally }
 
-pub shared port County = Tally { needs, is_past, receive, snapshot }
+pub shared port County = Tally { standing, receive, snapshot }

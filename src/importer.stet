@@ -41,17 +41,26 @@ fn Importer.keep_listing(self, interval: Duration) {
 
 fn Importer.plan_downloads(self, edit warned: Set<Text>) {
   listing = @source.list(@expected)
-  files = listing.latest.values()
+  var needed = List<FileId>(), skipped = listing.skipped
+  for _, id in listing.latest {
+    match County.standing(id) {
+      :needed => needed.push(id)
+      :held => {}
+      // The service may just be lagging, but the folder may also hold a rehearsal's files.
+      :outdated =>
+        skipped.push("{id.precinct} revision {id.revision} is older than the one that's saved")
+      :conflicting => skipped.push(
+        "{id.precinct} revision {id.revision} isn't the file that first had that number"
+          + ", and has to be sent as a new revision"
+      )
+    }
+  }
 
-  // The service may just be lagging, but the folder may also hold a rehearsal's files.
-  outdated = files
-    .filter(id => County.is_past(id))
-    .map(id => "{id.precinct} revision {id.revision} is older than the one that's saved")
-  for problem in listing.skipped + outdated {
+  for problem in skipped {
     if warned.add(problem) { Log.line("skipped a listed file: {problem}") }
   }
 
-  Downloads.plan(files.filter(id => County.needs(id)), Clock.monotonic())
+  Downloads.plan(needed, Clock.monotonic())
   planned.wake_all()
 }
 
@@ -82,6 +91,10 @@ fn Importer.import_file(self, id: FileId) fails error.Error {
   claim before County.receive(precinct, revision, contents) {
     precinct == id.precinct and revision == id.revision and Archive.save(_, id, contents) returned _
   }
+
+  // Another file may have taken this revision since it was listed. Were both saved, a later run
+  // might count the wrong one.
+  if County.standing(id) is not :needed { return }
 
   file = @source.download(id)
   @saved.save(id, file) catch e { fail error.other("it can't be saved: {e}") }

@@ -38,7 +38,8 @@ fn Upload.saved_as(self) -> Text { "state/e1/{@precinct}.{@revision}.{@hash()}.j
 
 shared type Services {
   uploads: List<Upload> = [],
-  snapshots: List<Text> = [],  // all that the public has been shown, in order
+  withdrawn: List<Upload> = [],  // files that were replaced under the same revision
+  snapshots: List<Text> = [],    // all that the public has been shown, in order
 }
 
 Services is Peers {
@@ -93,8 +94,10 @@ fn Services.accept(edit self, sequence: Str, body: Text) -> FakeResponse {
   FakeResponse { status: 201 }
 }
 
-// Every snapshot in every test has to be just what the revisions that it names add up to.
+// Every snapshot in every test has to be just what the revisions that it names add up to. A
+// revision stands for the first file that had its number.
 fn Services.check_snapshot(self, sent: json.Doc) {
+  files = @withdrawn + @uploads
   var ada = 0, count = 0
   for name in precincts {
     counted = sent.at("counted").at(name).opt_int()
@@ -102,7 +105,7 @@ fn Services.check_snapshot(self, sent: json.Doc) {
     expect (counted is none) != (reason is none)
 
     revision = counted else sent.at("missing").at(name).at("revision").opt_int() else continue
-    upload = @uploads.first_where(one => one.precinct == name and one.revision == revision)
+    upload = files.first_where(one => one.precinct == name and one.revision == revision)
       else panic("the precinct never sent this revision")
     expect upload.is_sound == (counted is not none)
     if upload.is_sound {
@@ -124,6 +127,13 @@ fn revision_in(body: Str, name: Str) -> Int {
 }
 
 fn Services.add(edit self, take upload: Upload) { @uploads.push(upload) }
+
+// Breaks the service's promise that a file never changes.
+fn Services.reissue(edit self, take upload: Upload) {
+  @withdrawn.extend(@uploads.filter(one => one.precinct == upload.precinct))
+  @uploads.retain(one => one.precinct != upload.precinct)
+  @uploads.push(upload)
+}
 
 with Peers = Services {}
 
@@ -498,6 +508,58 @@ test "a listing that's behind the folder changes nothing, and the clerk is told 
     expect public_view() == "p1@2 Ada=20"
     expect since.outgoing_calls("GET /elections/e1/results/").is_empty()
     expect worker.stderr().count("p1 revision 1 is older than the one that's saved") == 1
+  })
+}
+
+test "a second file under a public revision is refused, in a later run too, and the clerk is told" {
+  (first, second, view) = each(
+    (sound("p1", 1, 10), sound("p1", 1, 99), "p1@1 Ada=10"),
+    (sound("p1", 1, 10), unsound("p1", 1, 99), "p1@1 Ada=10"),
+    (unsound("p1", 1, 10), sound("p1", 1, 99), "p1@1! Ada=0"),
+  )
+  with_services(() => {
+    Peers.add(first)
+    worker = start_worker()
+    expect_public(view)
+
+    Peers.reissue(second)
+    since = checkpoint()
+    wait(30s)
+    stop(worker)
+    later = start_worker()
+    wait(30s)
+    expect since.outgoing_calls("PUT").is_empty()
+    expect since.outgoing_calls("GET /elections/e1/results/").is_empty()
+    for run in [worker, later] {
+      expect run.stderr().count("p1 revision 1 isn't the file that first had that number") == 1
+    }
+
+    Peers.add(sound("p1", 2, 99))
+    expect_public("p1@2 Ada=99")
+  })
+}
+
+test "a second file that's listed during the first one's download isn't saved beside it" {
+  with_services(() => {
+    Peers.add(Upload { ..sound("p1", 1, 10), delay_ms: 8000 })
+    _ = start_worker()
+    wait(1s)
+    second = Upload { ..sound("p1", 1, 99), delay_ms: each(0, 8000) }
+    Peers.reissue(second)
+    wait(30s)
+    expect public_view() == "p1@1 Ada=10" and read_file(second.saved_as()) is none
+  })
+}
+
+test "a listed hash that no download matched can still be mended" {
+  with_services(() => {
+    Peers.add(sound("p1", 1, 10))
+    wrong = `{"results":[{"precinct":"p1","revision":1,"sha256":"0"}]}`
+    set_peer_behavior("collection", Behavior { body: wrong })
+    expect logs(start_worker(), 5s, "doesn't have the listed SHA-256")
+
+    set_peer_behavior("collection", Behavior {})
+    expect_public("p1@1 Ada=10")
   })
 }
 

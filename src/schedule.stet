@@ -1,6 +1,6 @@
 // Decides which file to download next, and when to try a failed one again.
 import backoff
-import ./results { FileId }
+import ./results { FileId, Revision }
 
 pub const first_retry_delay = 1s
 const longest_retry_delay = 30s
@@ -8,7 +8,8 @@ const longest_retry_delay = 30s
 data Turn { due: MonotonicTime, failures: Size = 0 }
 
 // A file can be running and no longer wanted, if a correction was listed during its download.
-pub type Schedule { wanted: Map<FileId, Turn> = Map(), running: Set<FileId> = Set() }
+// `running` leaves out the hash, so that two files with one revision number can't race.
+pub type Schedule { wanted: Map<FileId, Turn> = Map(), running: Set<(Text, Revision)> = Set() }
 
 pub fn Schedule.new() -> Schedule { Schedule {} }
 
@@ -51,14 +52,14 @@ pub fn Schedule.start(edit self, now: MonotonicTime) -> FileId? {
       is_ready(self, chosen, now) and @wanted[chosen] == first
     }
 
-    if turn.due > now or @running.has(file) { continue }
+    if turn.due > now or @running.has((file.precinct, file.revision)) { continue }
     if turn.failures > 0 and best is some((_, other)) and other.due <= turn.due { continue }
     best = (file, turn)
     if turn.failures == 0 { break }
   }
 
   (file, _) = try best
-  @running.add(file)
+  @running.add((file.precinct, file.revision))
   file
 }
 
@@ -67,7 +68,7 @@ pub fn Schedule.finish(edit self, file: FileId) {
     other == file or @wanted.get(other) == (old @wanted).get(other)
   }
 
-  @running.swap_remove(file)
+  @running.swap_remove((file.precinct, file.revision))
   _ = @wanted.swap_remove(file)
 }
 
@@ -80,7 +81,7 @@ pub fn Schedule.retry_later(edit self, file: FileId, now: MonotonicTime, request
 
   claim if (old @wanted).has(file) { is_ready(self, file, now + max(30s, requested)) }
 
-  @running.swap_remove(file)
+  @running.swap_remove((file.precinct, file.revision))
   edit turn = @wanted.get(file) else return
   turn.failures += 1
   usual = backoff.delay_after(turn.failures, first_retry_delay, longest_retry_delay)
@@ -90,7 +91,9 @@ pub fn Schedule.retry_later(edit self, file: FileId, now: MonotonicTime, request
 // ## Terms for the claims
 
 spec fn is_ready(schedule: Schedule, file: FileId, now: MonotonicTime) -> Bool {
-  schedule.wanted.get(file) is some(turn) and turn.due <= now and not schedule.running.has(file)
+  schedule.wanted.get(file) is some(turn)
+    and turn.due <= now
+    and not schedule.running.has((file.precinct, file.revision))
 }
 
 spec fn goes_before(turn: Turn, other: Turn) -> Bool {

@@ -26,7 +26,8 @@ type Place = p1 | p2 | p3
 type Small = Int where 1 <= it <= 5
 data Arrival { place: Place, revision: Small, ada: u8, is_sound: Bool }
 
-// The model looks through everything that has arrived for each precinct's highest revision.
+// The model looks through everything that has arrived for each precinct's highest revision, and
+// takes the first file that had it.
 test "each snapshot matches a plain model" (arrivals: List<Arrival>) {
   var latest = Tally(sample_election())
   for at, arrival in arrivals {
@@ -39,7 +40,7 @@ test "each snapshot matches a plain model" (arrivals: List<Arrival>) {
     var ada = 0, count = 0
     for place in Place.all {
       newest =
-        arrivals[..=at].filter(one => one.place == place).sorted_by(one => one.revision).last()
+        arrivals[..=at].filter(one => one.place == place).sorted_by(one => -one.revision).first()
       if newest is some(one) and one.is_sound {
         expect actual.counted.get(place.name) == one.revision
         ada += one.ada

@@ -6,6 +6,13 @@ import ./results { FileId, Revision, Verdict }
 // There's no verdict while the saved file is damaged, since nobody can tell what it said.
 pub data Report { revision: Revision, sha256: Text, verdict: Verdict? }
 
+// How a file compares with the one that's held for its precinct.
+pub type Standing =
+  | needed
+  | held
+  | outdated
+  | conflicting  // another file came first with its revision number
+
 pub type Tally { pub readonly expected: Election, pub readonly reports: Map<Text, Report> = Map() }
   // Only sound figures are kept, and only under their own precinct and revision.
   claim every precinct, report in @reports {
@@ -21,32 +28,37 @@ pub type Tally { pub readonly expected: Election, pub readonly reports: Map<Text
       @reports.get(precinct) is some(now) and now.revision >= was.revision
     }
   }
+  // Only a new revision can change a precinct's figures, or begin or end its quarantine.
+  claim every method {
+    every precinct, was in (old self).reports {
+      if @reports.get(precinct) is some(now) and now.revision == was.revision {
+        now.sha256 == was.sha256 and (was.verdict is none or identical(now, was))
+      }
+    }
+  }
 
 pub fn Tally.new(take expected: Election) -> Tally { Tally { expected } }
 
 pub fn Tally.snapshot(self) -> Snapshot { Snapshot.of(self) }
 
-// Whether a listed file is worth downloading.
-pub fn Tally.needs(self, listed: FileId) -> Bool {
-  held = @reports.get(listed.precinct) else return true
-  if listed.revision == held.revision {
-    return held.verdict is none or listed.sha256 != held.sha256
-  }
+pub fn Tally.standing(self, file: FileId) -> Standing {
+  claim (result is :needed) == is_needed(self, file)
 
-  listed.revision > held.revision
-}
-
-pub fn Tally.is_past(self, listed: FileId) -> Bool {
-  @reports.get(listed.precinct) is some(held) and held.revision > listed.revision
+  held = @reports.get(file.precinct) else return :needed
+  if file.revision > held.revision { return :needed }
+  if file.revision < held.revision { return :outdated }
+  if file.sha256 != held.sha256 { return :conflicting }
+  if held.verdict is none { :needed } else { :held }
 }
 
 // Replaces all that's known of the precinct with this file, sound or not, and returns the new
-// report. Returns none if a newer revision has already arrived.
+// report. Returns none if the file isn't needed.
 pub fn Tally.receive(edit self, precinct: Text, revision: Revision, file: [u8]) -> Report? {
-  claim (result is none) == ((old @reports).get(precinct) is some(was) and was.revision > revision)
+  claim (result is not none) == is_needed(old self, FileId.of(precinct, revision, file))
   claim if result is some(report) {
     @reports.get(precinct) == report
       and report.revision == revision
+      and report.sha256 == FileId.of(precinct, revision, file).sha256
       and report.verdict == results.judge(@expected, precinct, revision, file)
   } else {
     identical(self, old self)
@@ -58,11 +70,12 @@ pub fn Tally.receive(edit self, precinct: Text, revision: Revision, file: [u8]) 
 
   claim @expected == old @expected
 
-  if @reports.get(precinct) is some(held) and held.revision > revision { return none }
+  id = FileId.of(precinct, revision, file)
+  if @standing(id) is not :needed { return none }
 
   report = Report {
     revision,
-    sha256: FileId.of(precinct, revision, file).sha256,
+    sha256: id.sha256,
     verdict: results.judge(@expected, precinct, revision, file),
   }
 
@@ -75,4 +88,13 @@ pub fn Tally.note_damaged(edit self, id: FileId) {
   if not @reports.has(id.precinct) {
     @reports[id.precinct] = Report { revision: id.revision, sha256: id.sha256, verdict: none }
   }
+}
+
+// ## Terms for the claims
+
+// It's the precinct's first file, a correction, or a good copy of one that was damaged.
+spec fn is_needed(latest: Tally, file: FileId) -> Bool {
+  held = latest.reports.get(file.precinct) else return true
+  file.revision > held.revision
+    or (file.revision == held.revision and file.sha256 == held.sha256 and held.verdict is none)
 }

@@ -32,11 +32,20 @@ test "a late, unsound revision doesn't start one" {
   expect tally.ballots() == 26
 }
 
-test "it needs a newer revision, or a good copy of the one that it has" {
+test "it needs a newer revision, and no other file with the one that it has" {
   var tally = Tally(sample_election())
-  _ = tally.receive("p1", 2, "damaged")
-  expect tally.needs(FileId.of("p1", 3, "damaged")) and tally.needs(FileId.of("p2", 1, "damaged"))
-  expect tally.needs(FileId.of("p1", 2, "good"))
-  expect not tally.needs(FileId.of("p1", 2, "damaged"))
-  expect not tally.needs(FileId.of("p1", 1, "good"))
+  _ = tally.receive("p1", 2, "first")
+  expect tally.standing(each(FileId.of("p1", 3, "first"), FileId.of("p2", 1, "first"))) == :needed
+  expect tally.standing(FileId.of("p1", 2, "first")) == :held
+  expect tally.standing(FileId.of("p1", 2, "second")) == :conflicting
+  expect tally.standing(FileId.of("p1", 1, "second")) == :outdated
+}
+
+test "only a good copy takes a damaged file's place" {
+  var tally = Tally(sample_election())
+  tally.note_damaged(FileId.of("p1", 2, sound_file("p1", 2, ada: 10)))
+  expect tally.receive("p1", 2, sound_file("p1", 2, ada: 20)) is none
+
+  _ = tally.receive("p1", 2, sound_file("p1", 2, ada: 10))
+  expect tally.ballots() == 16
 }
