@@ -15,6 +15,8 @@ import ./election { Election }
 import ./importer { Importer }
 import ./publisher
 import ./publishing { Publishing }
+import ./snapshot
+import ./tally { Tally }
 
 // Imports precinct results, and publishes the county's totals.
 data Options {
@@ -37,6 +39,13 @@ const last_publish_limit = 5s
 // publishing.
 claim never uses County.receive except [Importer.import_file, Archive.restore]
 claim never uses Publishing.put except [publisher.publish]
+
+// Whatever is published has the right totals and lists for the county's tally at one instant.
+claim before Publishing.put(_, _, sent) {
+  any Tally.snapshot(latest) returned taken {
+    identical(taken, sent) and snapshot.is_snapshot_of(sent, latest)
+  }
+}
 
 fn run(options: Options) -> u8 {
   expected = settings.json_file<Election>(options.election.path())

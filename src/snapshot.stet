@@ -23,28 +23,7 @@ const not_reported = "no results have arrived"
 const damaged = "its results have to be fetched again"
 
 pub fn Snapshot.of(latest: Tally) -> Snapshot {
-  // Each precinct is listed as its latest revision deserves, and nothing else is listed.
-  claim every precinct in latest.expected.precincts {
-    lists(result.counted.get(precinct), result.missing.get(precinct), latest.reports.get(precinct))
-  }
-
-  claim every precinct: Text {
-    if result.counted.has(precinct) or result.missing.has(precinct) {
-      latest.expected.precincts.any(expected => expected == precinct)
-    }
-  }
-
-  // Each number is the sum over the precincts whose latest revision is sound.
-  claim result.ballots_cast == sound_figures(latest).sum(figures => figures.ballots_cast)
-  claim result.contests.size == latest.expected.contests.size
-  claim every at in 0..result.contests.size {
-    are_totals(result.contests[at], latest.expected.contests[at], sound_figures(latest))
-  }
-
-  // The county's own ballots add up, so the public never sees more votes than voters.
-  claim every at in 0..result.contests.size {
-    accounted_for(result.contests[at], latest.expected.contests[at]) == result.ballots_cast
-  }
+  claim is_snapshot_of(result, latest)
 
   var counted = Map<Text, Revision>(), missing = Map<Text, Missing>(), sound = List<read Figures>()
   for at, precinct in latest.expected.precincts {
@@ -133,6 +112,41 @@ fn Snapshot.revision_of(self, precinct: Str) -> Int {
 }
 
 // ## Terms for the claims
+
+pub spec fn is_snapshot_of(totals: Snapshot, latest: Tally) -> Bool {
+  lists_each_precinct(totals, latest)
+    and sums_sound_figures(totals, latest)
+    and accounts_for_each_ballot(totals, latest.expected)
+}
+
+// Each precinct is listed as its latest revision deserves, and nothing else is listed.
+spec fn lists_each_precinct(totals: Snapshot, latest: Tally) -> Bool {
+  (every precinct in latest.expected.precincts {
+    lists(totals.counted.get(precinct), totals.missing.get(precinct), latest.reports.get(precinct))
+  })
+    and (every precinct: Text {
+      if totals.counted.has(precinct) or totals.missing.has(precinct) {
+        latest.expected.precincts.any(expected => expected == precinct)
+      }
+    })
+}
+
+// Each number is the sum over the precincts whose latest revision is sound.
+spec fn sums_sound_figures(totals: Snapshot, latest: Tally) -> Bool {
+  totals.ballots_cast == sound_figures(latest).sum(figures => figures.ballots_cast)
+    and totals.contests.size == latest.expected.contests.size
+    and (every at in 0..totals.contests.size {
+      are_totals(totals.contests[at], latest.expected.contests[at], sound_figures(latest))
+    })
+}
+
+// The county's own ballots add up, so the public never sees more votes than voters.
+spec fn accounts_for_each_ballot(totals: Snapshot, expected: Election) -> Bool {
+  totals.contests.size == expected.contests.size
+    and (every at in 0..totals.contests.size {
+      accounted_for(totals.contests[at], expected.contests[at]) == totals.ballots_cast
+    })
+}
 
 // Each precinct that `shown` counts or quarantines is still in `new`, at that revision or a later
 // one.

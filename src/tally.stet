@@ -39,7 +39,11 @@ pub type Tally { pub readonly expected: Election, pub readonly reports: Map<Text
 
 pub fn Tally.new(take expected: Election) -> Tally { Tally { expected } }
 
-pub fn Tally.snapshot(self) -> Snapshot { Snapshot.of(self) }
+pub fn Tally.snapshot(self) -> Snapshot {
+  claim snapshot.is_snapshot_of(result, self)
+
+  Snapshot.of(self)
+}
 
 pub fn Tally.standing(self, file: FileId) -> Standing {
   claim (result is :needed) == is_needed(self, file)
