@@ -40,6 +40,13 @@ const last_publish_limit = 5s
 claim never uses County.receive except [Importer.import_file, Archive.restore]
 claim never uses Publishing.put except [publisher.publish]
 
+claim never uses network except [
+  Collection.list,
+  Collection.download,
+  Publishing.latest,
+  Publishing.put,
+]
+
 // Whatever is published has the right totals and lists for the county's tally at one instant.
 claim before Publishing.put(_, _, sent) {
   any Tally.snapshot(latest) returned taken {

@@ -37,6 +37,14 @@ pub fn publish(service: Publishing) {
       }
   }
 
+  // It only succeeds once the service has the snapshot, which is what exit code 0 promises.
+  claim if succeeds {
+    Publishing.put returned _
+      or (last Publishing.latest returned some(public)
+        and last County.snapshot returned taken
+        and taken == public.snapshot)
+  }
+
   shown = service.latest()
   current = County.snapshot()
   if shown is some(public) {

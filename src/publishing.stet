@@ -20,6 +20,10 @@ pub fn Publishing.from_env(election: Id, timeout: Duration) -> Publishing {
 
 // Returns none if nothing has been published.
 pub fn Publishing.latest(self) -> Published? {
+  claim if succeeds and result is some(public) {
+    any web.Response.parse_json<Published>(_) returned shown { identical(shown, public) }
+  }
+
   call = web.Request { max_body: system.no_limit }  // It grows with the county.
   response = @api.request(
     "/elections/{@election}/snapshots/latest",
@@ -33,6 +37,20 @@ pub fn Publishing.latest(self) -> Published? {
 
 // Fails with the service's 409 unless `sequence` is the next number.
 pub fn Publishing.put(self, sequence: Int, totals: Snapshot) {
+  // The JSON that's sent means just this snapshot, and goes to its number.
+  claim before web.Client.request(_, path, request) {
+    path == @address_of(sequence)
+      and request.method == "PUT"
+      and request.body is :json(body)
+      and json.spells(body, totals)
+  }
+
+  claim if succeeds { web.Client.request returned _ }
+
   call = web.Request { method: "PUT", body: :json(json.encode(totals)) }
-  _ = @api.request("/elections/{@election}/snapshots/{sequence}", call)
+  _ = @api.request(@address_of(sequence), call)
+}
+
+fn Publishing.address_of(self, sequence: Int) -> Url {
+  "/elections/{@election}/snapshots/{sequence}"
 }
