@@ -16,7 +16,14 @@ pub fn Archive.open(parent: Path, expected: Election) -> Archive {
   Archive { folder }
 }
 
-pub fn Archive.save(self, id: FileId, file: [u8]) { io.save(@path(id), file) }
+pub fn Archive.save(self, id: FileId, file: [u8]) {
+  // Once this has returned, a power cut can't lose the file.
+  claim if succeeds {
+    any io.save(path, saved, durable) returned _ { path == @path(id) and saved == file and durable }
+  }
+
+  io.save(@path(id), file)
+}
 
 // Judges each precinct's newest file again, since the clerk may have mended the election file.
 pub fn Archive.restore(self, expected: Election) -> Tally {

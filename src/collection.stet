@@ -48,6 +48,8 @@ pub fn Collection.list(self, expected: Election) -> Listing {
 // The hash tells a damaged download, which is worth trying again, from a file that's really wrong,
 // which quarantines its precinct.
 pub fn Collection.download(self, id: FileId) -> List<u8> {
+  claim if succeeds { id.names(result) }
+
   path: Url = "/elections/{@election}/results/{id.precinct}/{id.revision}"
   response = @api.request(path, web.Request { allow_close_delimited: true })
   if not id.names(response.body) {

@@ -92,6 +92,9 @@ fn Importer.import_file(self, id: FileId) fails error.Error {
     precinct == id.precinct and revision == id.revision and Archive.save(_, id, contents) returned _
   }
 
+  // Only the listed file is saved or counted, and never one that was damaged on its way.
+  claim before Archive.save(_, name, contents) { name == id and id.names(contents) }
+
   // Another file may have taken this revision since it was listed. Were both saved, a later run
   // might count the wrong one.
   if County.standing(id) is not :needed { return }

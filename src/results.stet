@@ -68,6 +68,11 @@ pub fn judge(expected: Election, precinct: Str, revision: Revision, file: [u8]) 
     is_sound(figures, expected) and figures.precinct == precinct and figures.revision == revision
   }
 
+  // It's this file that's read, and one that can't be read is never counted.
+  claim before json.decode_strict<Figures>(source, _, _) { source == file }
+  claim json.decode_strict<Figures> returned _
+    or (json.decode_strict<Figures> failed _ and result is :unsound(_))
+
   // The figures are the ones that were read, and sound ones are never turned away.
   claim every json.decode_strict<Figures>(_, _, _) returned found {
     if is_sound(found, expected) and found.precinct == precinct and found.revision == revision {
