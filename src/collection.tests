@@ -36,3 +36,13 @@ test "a download has to match its hash" {
     expect service().download(id) == "abc".bytes
   }
 }
+
+test "an entry that's odd JSON doesn't spoil the listing" {
+  odd = each(
+    `{"precinct":"p1","precinct":"p3","revision":1,"sha256":""}`,
+    `{"precinct":"\ud800","revision":1,"sha256":""}`,
+    `{"precinct":"p1","revision":99999999999999999999,"sha256":""}`,
+    `{"precinct":"p1","revision":1e999,"sha256":""}`,
+  )
+  expect listing_of([odd, entry("p2", 1)]).latest.has("p2")
+}

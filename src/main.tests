@@ -3,9 +3,9 @@ import codec
 import json
 import sha256
 import server/scenarios {
-  Behavior, FakeResponse, HostProcess, PeerRequest, Peers, becomes_true, checkpoint, peer_address,
-  read_file, run_command, set_disk_fault, set_peer, set_peer_behavior, start_command, wait,
-  write_file,
+  Behavior, FakeResponse, HostProcess, PeerRequest, Peers, becomes_true, checkpoint, main_host,
+  peer_address, read_file, run_command, set_disk_fault, set_peer, set_peer_behavior, start_command,
+  wait, write_file,
 }
 import ./samples { election_file, sound_file, unsound_file }
 
@@ -116,7 +116,13 @@ fn Services.check_snapshot(self, sent: json.Doc) {
 
   expect sent.at("ballots_cast").int() == ada + 6 * count
   expect sent.at("contests").item(0).at("votes").at("Ada").int() == ada
+  expect sent.at("contests").item(0).at("votes").at("Ben").int() == 3 * count
   expect sent.at("contests").item(1).at("votes").at("No").int() == ada
+  expect sent.at("contests").item(1).at("votes").at("Yes").int() == 2 * count
+  for (at, blank, spoiled) in [(0, 2, 1), (1, 4, 0)] {
+    expect sent.at("contests").item(at).at("blank").int() == blank * count
+    expect sent.at("contests").item(at).at("spoiled").int() == spoiled * count
+  }
 }
 
 fn revision_in(body: Str, name: Str) -> Int {
@@ -262,6 +268,25 @@ test "it waits as long as a busy service asks, up to five minutes" {
   })
 }
 
+test "a Retry-After on a listing or a snapshot puts off that call, for up to five minutes" {
+  (asked, waited) = each((60, 1m), (80_000, 5m))
+  service = each("collection", "publishing")
+  with_services(() => {
+    Peers.add(sound("p1", 1, 10))
+    set_peer_behavior(service, Behavior {
+      response: :status(503),
+      headers: [("retry-after", "{asked}")],
+    })
+
+    _ = start_worker()
+    wait(1s)
+    set_peer_behavior(service, Behavior {})
+    wait(waited - 2s)
+    expect not public_view().contains("p1")
+    expect_public("p1@1 Ada=10")
+  })
+}
+
 test "it doesn't start with a mistake in its options or its election" {
   with_services(() => {
     for option in ["--downloads 0", "--interval 0s", "--timeout 0s"] {
@@ -321,6 +346,21 @@ test "a slow download of an older revision doesn't displace a newer one" {
 test "a precinct whose file always stalls doesn't hold up the others" {
   with_services(() => {
     Peers.add(Upload { ..sound("p1", 1, 10), delay_ms: 3_600_000 })
+    _ = start_worker("--downloads 1")
+    wait(2s)
+    Peers.add(sound("p2", 1, 200))
+    expect_public("p2@1 Ada=200", 20s)
+  })
+}
+
+test "a precinct whose file only trickles in doesn't hold up the others" {
+  with_services(() => {
+    Peers.add(sound("p1", 1, 10))
+    set_peer_behavior("collection", Behavior {
+      path: "/elections/e1/results/p1/",
+      send_duration: 10m,
+    })
+
     _ = start_worker("--downloads 1")
     wait(2s)
     Peers.add(sound("p2", 1, 200))
@@ -637,6 +677,48 @@ test "whatever fails, no snapshot breaks a rule, and a later run finishes the wo
 
     _ = start_worker()
     expect_public("p1@2 p2@2! Ada=20", 1m)
+  })
+}
+
+// The later run can't fetch anything again, so it shows what was really on disk.
+test "whatever fails, a file that was counted outlasts a power cut" {
+  with_services(() => {
+    for upload in [sound("p1", 1, 10), unsound("p2", 1, 200)] { Peers.add(upload) }
+    set_peer("publishing", :down, optional: true)
+    log = simulate(() => {
+      worker = start_worker()
+      wait(2s)
+      main_host().power_loss()
+      worker.stderr()
+    })
+
+    set_peer("collection", :down, optional: true)
+    set_peer("publishing", :ok)
+    _ = start_worker()
+    expect becomes_true(15s, () => Peers.snapshots.size > 0)
+    if log.contains("p1 revision 1 is counted") { expect public_view().contains("p1@1 ") }
+    if log.contains("p2 revision 1 is quarantined") { expect public_view().contains("p2@1! ") }
+  })
+}
+
+test "whatever fails, neither a damaged file nor a second one changes a public revision" {
+  with_services(() => {
+    for upload in [sound("p1", 1, 10), sound("p2", 1, 200)] { Peers.add(upload) }
+    first = start_worker("--interval 1s")
+    expect_public("p1@1 p2@1 Ada=210")
+    stop(first)
+
+    write_file(sound("p1", 1, 10).saved_as(), damaged_copies()[0])
+    Peers.reissue(sound("p2", 1, 999))
+    simulate(() => {
+      worker = start_worker("--interval 1s")
+      Peers.add(sound("p3", 1, 4000))
+      wait(2s)
+      stop(worker)
+    })
+
+    _ = start_worker()
+    expect_public("p1@1 p2@1 p3@1 Ada=4210", 1m)
   })
 }
 

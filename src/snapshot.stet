@@ -28,7 +28,7 @@ pub fn Snapshot.of(latest: Tally) -> Snapshot {
   var counted = Map<Text, Revision>(), missing = Map<Text, Missing>(), sound = List<read Figures>()
   for at, precinct in latest.expected.precincts {
     invariant every figures in sound { results.is_sound(figures, latest.expected) }
-    invariant identical(sound[..], sound_among(latest.expected.precincts[..at], latest))
+    invariant are_identical(sound, sound_among(latest.expected.precincts[..at], latest))
     invariant every done in latest.expected.precincts[..at] {
       lists(counted.get(done), missing.get(done), latest.reports.get(done))
     }
@@ -180,6 +180,12 @@ spec fn sound_among(precincts: [Id], latest: Tally) -> [Figures] {
   precincts.filter_map(precinct => {
     if latest.reports.get(precinct)?.verdict is some(:sound(figures)) { figures } else { none }
   })
+}
+
+// It goes item by item, since `stet test --coverage` doesn't take a list of borrows as identical
+// to a list of the same values.
+spec fn are_identical(found: [Figures], wanted: [Figures]) -> Bool {
+  found.size == wanted.size and every at in 0..wanted.size { identical(found[at], wanted[at]) }
 }
 
 spec fn are_totals(totals: ContestTotals, contest: Contest, sound: [Figures]) -> Bool {
