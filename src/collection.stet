@@ -1,10 +1,12 @@
 // The collection service, which has the files that the precincts have sent in.
 import error
 import json { Json }
-import system
 import web
 import ./election { Election, Id }
 import ./results { FileId }
+
+// This is room for two million entries. With no limit, a wrong Content-Length could end the worker.
+const max_listing_bytes = 256 << 20
 
 pub type Collection { api: web.Client, election: Id }
 
@@ -23,7 +25,7 @@ pub fn Collection.from_env(election: Id, timeout: Duration) -> Collection {
 
 // Finds the highest revision that the service has for each expected precinct.
 pub fn Collection.list(self, expected: Election) -> Listing {
-  call = web.Request { max_body: system.no_limit }  // It grows with the county.
+  call = web.Request { max_body: max_listing_bytes }
   body = @api.request("/elections/{@election}/results", call).parse_json<ListingBody>()
 
   precincts = Set.of(expected.precincts)

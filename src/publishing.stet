@@ -3,10 +3,12 @@
 // its sender compared it with, even if it's delayed on the way or another worker is running.
 import error
 import json { Json }
-import system
 import web
 import ./election { Id }
 import ./snapshot { Snapshot }
+
+// The largest counties need under 1 MB. With no limit, a wrong Content-Length could end the worker.
+const max_snapshot_bytes = 256 << 20
 
 pub type Publishing { api: web.Client, election: Id }
 
@@ -24,7 +26,7 @@ pub fn Publishing.latest(self) -> Published? {
     any web.Response.parse_json<Published>(_) returned shown { identical(shown, public) }
   }
 
-  call = web.Request { max_body: system.no_limit }  // It grows with the county.
+  call = web.Request { max_body: max_snapshot_bytes }
   response = @api.request(
     "/elections/{@election}/snapshots/latest",
     call,
