@@ -64,9 +64,7 @@ pub fn Schedule.start(edit self, now: MonotonicTime) -> FileId? {
 }
 
 pub fn Schedule.finish(edit self, file: FileId) {
-  claim every other: FileId {
-    other == file or @wanted.get(other) == (old @wanted).get(other)
-  }
+  claim not @wanted.has(file) and delays_no_other(old self, self, file)
 
   @running.swap_remove((file.precinct, file.revision))
   _ = @wanted.swap_remove(file)
@@ -75,9 +73,7 @@ pub fn Schedule.finish(edit self, file: FileId) {
 // `requested` is how long the service asked to be left alone. Only this file waits for that.
 pub fn Schedule.retry_later(edit self, file: FileId, now: MonotonicTime, requested: Duration) {
   // A failure delays no other file, and this one gets another turn.
-  claim every other: FileId {
-    other == file or @wanted.get(other) == (old @wanted).get(other)
-  }
+  claim delays_no_other(old self, self, file)
 
   claim if (old @wanted).has(file) { is_ready(self, file, now + max(30s, requested)) }
 
@@ -94,6 +90,12 @@ spec fn is_ready(schedule: Schedule, file: FileId, now: MonotonicTime) -> Bool {
   schedule.wanted.get(file) is some(turn)
     and turn.due <= now
     and not schedule.running.has((file.precinct, file.revision))
+}
+
+spec fn delays_no_other(was: Schedule, now: Schedule, file: FileId) -> Bool {
+  (every other: FileId {
+    other == file or now.wanted.get(other) == was.wanted.get(other)
+  }) and (every busy in now.running { was.running.has(busy) })
 }
 
 spec fn goes_before(turn: Turn, other: Turn) -> Bool {
