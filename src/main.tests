@@ -505,6 +505,29 @@ test "a precinct that the public has can't be dropped from the election file" {
   })
 }
 
+test "a restart with a mistake in the ballot takes no counted precinct from the public" {
+  (part, slip) = each(("Mayor", "Mayer"), ("Ben", "Benn"), (`, "Ben"`, ""), (`"No"`, `"No", "X"`))
+  with_services(() => {
+    Peers.add(sound("p1", 1, 10))
+    first = start_worker()
+    expect_public("p1@1 Ada=10")
+    stop(first)
+
+    write_file("election.json", election_file.replace(part, slip))
+    since = checkpoint()
+    second = start_worker()
+    Peers.add(sound("p2", 1, 200))
+    wait(1m)
+    stop(second)
+    expect since.outgoing_calls("PUT").is_empty()
+    expect second.stderr().contains("p1 is counted in public, but doesn't fit this election file")
+
+    write_file("election.json", election_file)
+    _ = start_worker()
+    expect_public("p1@1 p2@1 Ada=210")
+  })
+}
+
 test "a precinct that was expected by mistake, and never reported, can be dropped" {
   with_services(() => {
     write_file("election.json", election_file.replace(`"p3"`, `"p3", "p4"`))
