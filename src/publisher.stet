@@ -31,7 +31,9 @@ pub fn publish(service: Publishing) {
   claim before Publishing.put(_, sequence, sent) {
     last Publishing.latest returned shown
       and if shown is some(public) {
-        sequence == public.sequence + 1 and snapshot.is_as_new(sent, public.snapshot)
+        sequence == public.sequence + 1
+          and snapshot.is_as_new(sent, public.snapshot)
+          and snapshot.keeps_counting(sent, public.snapshot)
       } else {
         sequence == 1
       }

@@ -157,6 +157,13 @@ pub spec fn is_as_new(new: Snapshot, shown: Snapshot) -> Bool {
     })
 }
 
+// Only a correction takes a precinct's votes out of the public totals.
+pub spec fn keeps_counting(new: Snapshot, shown: Snapshot) -> Bool {
+  every precinct, revision in shown.counted {
+    new.counted.has(precinct) or has_reached(new, precinct, revision + 1)
+  }
+}
+
 spec fn has_reached(new: Snapshot, precinct: Text, revision: Int) -> Bool {
   (new.counted.get(precinct) is some(counted) and counted >= revision)
     or (new.missing.get(precinct)?.revision is some(quarantined) and quarantined >= revision)
