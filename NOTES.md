@@ -7,10 +7,11 @@
 - **What if the collection service lists a second file under a revision that has already arrived?** We keep the first, and log once that the second has to be sent as a new revision. A worker that never had the first, as after its folder is lost, can't tell, and publishes the second under the same number. To catch that too, snapshots would have to carry each file's hash.
 - **Which gives way when rules 2 and 6 clash?** If a precinct's results are public, but the worker has lost them or its copy is damaged, any snapshot would take them back. We keep rule 2, so the whole county waits until that one file, or a correction, has been fetched.
 - **May a precinct be taken out of the election file once it has public results?** We assume that it's a slip. The worker publishes nothing, and logs the precinct, until it's put back. One that has never reported can be taken out.
+- **May the ballot change once a precinct is counted in public?** We assume that this is a slip too, since the other choice lets one misspelled name wipe the public totals. The worker publishes nothing, and logs the precinct, until the election file is put back or each such precinct has sent a new revision. So a real change, such as a late write-in choice, holds up the county until then.
 
 ## Rules that must always hold
 1. A snapshot's totals are the sum of one whole revision from each precinct that it counts. No vote is counted twice, and no two revisions are mixed. A revision that has arrived always stands for the same file.
-2. An older revision never displaces a newer one, in the worker or in what the public sees, however late a download or a snapshot arrives.
+2. An older revision never displaces a newer one, in the worker or in what the public sees, however late a download or a snapshot arrives. Only a correction takes a precinct's votes out of the public totals.
 3. Ballots that don't add up are never counted. If a precinct's latest revision is unsound, none of its votes are in the totals, not even an earlier revision's, until a sound correction arrives.
 4. Every snapshot lists each expected precinct once: as counted, or as missing with the reason.
 5. Stopping the worker loses nothing, even by a crash or a power cut. A later run picks up the work.
@@ -26,7 +27,7 @@
 - Only a precinct's highest listed revision is fetched. Revisions can't be withdrawn: if the listing drops one or goes back, the saved one stays, so give a rehearsal its own election id or folder.
 - A listed file that's for an unexpected precinct, is older than the saved one or has an unreadable entry is skipped, and logged once.
 - A saved file that no longer has the hash in its name is logged at the start, and fetched again. Until then its precinct is missing, and no earlier revision stands in for it. A file with no hash in its name is ignored.
-- The election file is read at the start. Saved files are judged again then, so mending it and restarting lifts a quarantine that it caused, and a new mistake in its contests quarantines every precinct.
+- The election file is read at the start. Saved files are judged again then, so mending it and restarting lifts a quarantine that it caused.
 - A worker that has an older revision of some precinct than the public does, as after its folder is lost or a saved file is damaged, publishes nothing until it has caught up. It logs which precinct it's waiting for.
 - Two workers may run at once, but need the same election file, or each keeps replacing the other's snapshot.
 - Precinct ids have to differ by more than case.

@@ -134,6 +134,9 @@ fn revision_in(body: Str, name: Str) -> Int {
 
 fn Services.add(edit self, take upload: Upload) { @uploads.push(upload) }
 
+// Stands in for an earlier run that published this.
+fn Services.show(edit self, take snapshot: Text) { @snapshots.push(snapshot) }
+
 // Breaks the service's promise that a file never changes.
 fn Services.reissue(edit self, take upload: Upload) {
   @withdrawn.extend(@uploads.filter(one => one.precinct == upload.precinct))
@@ -525,6 +528,19 @@ test "a restart with a mistake in the ballot takes no counted precinct from the 
     write_file("election.json", election_file)
     _ = start_worker()
     expect_public("p1@1 p2@1 Ada=210")
+  })
+}
+
+test "mending the ballot lifts a public quarantine that it caused" {
+  with_services(() => {
+    Peers.add(sound("p1", 1, 10))
+    Peers.show(
+      `{"ballots_cast":0,"contests":[{"name":"Mayer","votes":{"Ada":0},"blank":0,"spoiled":0}],`
+        + `"counted":{},`
+        + `"missing":{"p1":{"revision":1,"reason":"Mayer: the contest is left out"}}}`
+    )
+    _ = start_worker()
+    expect_public("p1@1 Ada=10")
   })
 }
 

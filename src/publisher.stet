@@ -4,7 +4,7 @@ import tasks
 import ./county { County }
 import ./pacing
 import ./publishing { Publishing }
-import ./snapshot
+import ./snapshot { Setback }
 
 // Runs until it's canceled.
 pub fn keep_publishing(service: Publishing, interval: Duration) {
@@ -31,9 +31,7 @@ pub fn publish(service: Publishing) {
   claim before Publishing.put(_, sequence, sent) {
     last Publishing.latest returned shown
       and if shown is some(public) {
-        sequence == public.sequence + 1
-          and snapshot.is_as_new(sent, public.snapshot)
-          and snapshot.keeps_counting(sent, public.snapshot)
+        sequence == public.sequence + 1 and snapshot.may_replace(sent, public.snapshot)
       } else {
         sequence == 1
       }
@@ -51,14 +49,8 @@ pub fn publish(service: Publishing) {
   current = County.snapshot()
   if shown is some(public) {
     if current == public.snapshot { return }
-    if current.precinct_behind(public.snapshot) is some(precinct) {
-      if not current.has(precinct) {
-        fail error.other("precinct {precinct} has public results, but isn't in the election file")
-      }
-
-      fail error.other(
-        "a newer revision of {precinct} is public, and hasn't been imported here yet"
-      )
+    if current.find_setback(public.snapshot) is some((precinct, setback)) {
+      fail refusal(precinct, setback)
     }
   }
 
@@ -67,4 +59,12 @@ pub fn publish(service: Publishing) {
   Log.line(
     "published snapshot {sequence}: {current.counted.size} counted, {current.missing.size} missing"
   )
+}
+
+fn refusal(precinct: Str, setback: Setback) -> error.Error {
+  error.other(match setback {
+    :dropped => "precinct {precinct} has public results, but isn't in the election file"
+    :older => "a newer revision of {precinct} is public, and hasn't been imported here yet"
+    :uncounted => "precinct {precinct} is counted in public, but doesn't fit this election file"
+  })
 }

@@ -87,23 +87,41 @@ fn add_up(contest: Contest, sound: [read Figures]) -> ContestTotals {
   }
 }
 
-// Finds a precinct that would go back to an older revision, or to none, if this replaced `other`.
-pub fn Snapshot.precinct_behind(self, other: Snapshot) -> Text? {
-  claim (result is none) == is_as_new(self, other)
+// What the public would lose of a precinct's results, if one snapshot replaced another.
+pub type Setback =
+  | dropped    // it's no longer listed
+  | older      // it goes back to an older revision, or to none
+  | uncounted  // its votes leave the totals, with no correction
 
-  for precinct, revision in other.counted {
-    if @revision_of(precinct) < revision { return precinct }
+// Finds a precinct that keeps this snapshot from replacing `shown`.
+pub fn Snapshot.find_setback(self, shown: Snapshot) -> (Text, Setback)? {
+  claim (result is none) == may_replace(self, shown)
+
+  for precinct, revision in shown.counted {
+    if @setback_of(precinct, revision, shown) is some(setback) { return (precinct, setback) }
   }
 
-  for precinct, absent in other.missing {
-    if @revision_of(precinct) < (absent.revision else 0) { return precinct }
+  for precinct, absent in shown.missing {
+    revision = absent.revision else continue
+    if @setback_of(precinct, revision, shown) is some(setback) { return (precinct, setback) }
   }
 
   none
 }
 
-pub fn Snapshot.has(self, precinct: Str) -> Bool {
-  @counted.has(precinct) or @missing.has(precinct)
+fn Snapshot.setback_of(
+  self,
+  precinct: Text,
+  public_revision: Revision,
+  shown: Snapshot,
+) -> Setback? {
+  revision = @revision_of(precinct)
+  if revision > public_revision { return none }
+  if not @counted.has(precinct) and not @missing.has(precinct) { return :dropped }
+  if revision < public_revision { return :older }
+  if shown.counted.get(precinct) == revision and not @counted.has(precinct) { return :uncounted }
+
+  none
 }
 
 // It's 0 for a precinct that hasn't reported, or isn't listed.
@@ -148,9 +166,13 @@ spec fn accounts_for_each_ballot(totals: Snapshot, expected: Election) -> Bool {
     })
 }
 
+pub spec fn may_replace(new: Snapshot, shown: Snapshot) -> Bool {
+  is_as_new(new, shown) and keeps_counting(new, shown)
+}
+
 // Each precinct that `shown` counts or quarantines is still in `new`, at that revision or a later
 // one.
-pub spec fn is_as_new(new: Snapshot, shown: Snapshot) -> Bool {
+spec fn is_as_new(new: Snapshot, shown: Snapshot) -> Bool {
   (every precinct, revision in shown.counted { has_reached(new, precinct, revision) })
     and (every precinct, absent in shown.missing {
       if absent.revision is some(revision) { has_reached(new, precinct, revision) }
@@ -158,7 +180,7 @@ pub spec fn is_as_new(new: Snapshot, shown: Snapshot) -> Bool {
 }
 
 // Only a correction takes a precinct's votes out of the public totals.
-pub spec fn keeps_counting(new: Snapshot, shown: Snapshot) -> Bool {
+spec fn keeps_counting(new: Snapshot, shown: Snapshot) -> Bool {
   every precinct, revision in shown.counted {
     new.counted.has(precinct) or has_reached(new, precinct, revision + 1)
   }
