@@ -618,6 +618,31 @@ test "a second file under a public revision is refused, in a later run too, and 
   })
 }
 
+test "a worker that never had the first file doesn't publish a second one under its revision" {
+  (first, second, view) = each(
+    (sound("p1", 1, 10), sound("p1", 1, 99), "p1@1 Ada=10"),
+    (sound("p1", 1, 10), unsound("p1", 1, 99), "p1@1 Ada=10"),
+    (unsound("p1", 1, 10), sound("p1", 1, 99), "p1@1! Ada=0"),
+    (unsound("p1", 1, 10), unsound("p1", 1, 99), "p1@1! Ada=0"),
+  )
+  with_services(() => {
+    Peers.add(first)
+    worker = start_worker()
+    expect_public(view)
+    if each(true, false) { stop(worker) }
+
+    Peers.reissue(second)
+    since = checkpoint()
+    other = start_command("election.json elsewhere")
+    wait(30s)
+    expect since.outgoing_calls("PUT").is_empty()
+    expect other.stderr().contains("p1 is public with another file under the same revision")
+
+    Peers.add(sound("p1", 2, 99))
+    expect_public("p1@2 Ada=99")
+  })
+}
+
 test "a second file that's listed during the first one's download isn't saved beside it" {
   with_services(() => {
     Peers.add(Upload { ..sound("p1", 1, 10), delay_ms: 8000 })
