@@ -39,7 +39,7 @@ A result file has every contest and choice, and nothing else. Revisions count fr
       "Mayor": {"votes": {"Ada Okafor": 110, "Ben Lund": 90}, "blank": 3, "spoiled": 1},
       "School levy": {"votes": {"Yes": 144, "No": 50}, "blank": 10, "spoiled": 0}}}
 
-A snapshot gives the revision of each precinct that's counted or quarantined.
+A snapshot gives the revision of each precinct that's counted or quarantined, and the hash of its file.
 
     {"ballots_cast": 204,
      "contests": [
@@ -49,7 +49,8 @@ A snapshot gives the revision of each precinct that's counted or quarantined.
      "missing": {
        "south": {"revision": 1, "reason": "Mayor: 158 votes + 3 blank + 1 spoiled = 162, but 154 ballots were cast"},
        "harbor": {"reason": "no results have arrived"},
-       "ridge": {"reason": "no results have arrived"}}}
+       "ridge": {"reason": "no results have arrived"}},
+     "sha256": {"north": "…", "south": "…"}}
 
 ## What's proved
 Each item ends with where its proof stops. The rules are numbered as in [NOTES.md](NOTES.md).

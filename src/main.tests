@@ -107,6 +107,7 @@ fn Services.check_snapshot(self, sent: json.Doc) {
     revision = counted else sent.at("missing").at(name).at("revision").opt_int() else continue
     upload = files.first_where(one => one.precinct == name and one.revision == revision)
       else panic("the precinct never sent this revision")
+    expect sent.at("sha256").at(name).text() == upload.hash()
     expect upload.is_sound == (counted is not none)
     if upload.is_sound {
       ada += upload.ada

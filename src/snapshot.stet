@@ -15,6 +15,9 @@ pub data Snapshot {
   contests: List<ContestTotals>,
   counted: Map<Text, Revision>,
   missing: Map<Text, Missing>,
+
+  // The hash of each counted or quarantined precinct's file. Earlier versions didn't publish it.
+  sha256: Map<Text, Text> = Map(),
 }
 
 pub Snapshot is Json
@@ -26,15 +29,17 @@ pub fn Snapshot.of(latest: Tally) -> Snapshot {
   claim is_snapshot_of(result, latest)
 
   var counted = Map<Text, Revision>(), missing = Map<Text, Missing>(), sound = List<read Figures>()
+  var sha256 = Map<Text, Text>()
   for at, precinct in latest.expected.precincts {
     invariant every figures in sound { results.is_sound(figures, latest.expected) }
     invariant are_identical(sound, sound_among(latest.expected.precincts[..at], latest))
     invariant every done in latest.expected.precincts[..at] {
       lists(counted.get(done), missing.get(done), latest.reports.get(done))
+        and names_file(sha256.get(done), latest.reports.get(done))
     }
 
     invariant every listed: Text {
-      if counted.has(listed) or missing.has(listed) {
+      if counted.has(listed) or missing.has(listed) or sha256.has(listed) {
         latest.expected.precincts[..at].any(done => done == listed)
       }
     }
@@ -44,6 +49,7 @@ pub fn Snapshot.of(latest: Tally) -> Snapshot {
       continue
     }
 
+    if report.verdict is not none { sha256[precinct] = report.sha256 }
     match report.verdict {
       some(:sound(figures)) => {
         counted[precinct] = report.revision
@@ -59,6 +65,7 @@ pub fn Snapshot.of(latest: Tally) -> Snapshot {
     contests: latest.expected.contests.map(contest => add_up(contest, sound)),
     counted,
     missing,
+    sha256,
   }
 }
 
@@ -141,9 +148,12 @@ pub spec fn is_snapshot_of(totals: Snapshot, latest: Tally) -> Bool {
 spec fn lists_each_precinct(totals: Snapshot, latest: Tally) -> Bool {
   (every precinct in latest.expected.precincts {
     lists(totals.counted.get(precinct), totals.missing.get(precinct), latest.reports.get(precinct))
+      and names_file(totals.sha256.get(precinct), latest.reports.get(precinct))
   })
     and (every precinct: Text {
-      if totals.counted.has(precinct) or totals.missing.has(precinct) {
+      if totals.counted.has(precinct)
+          or totals.missing.has(precinct)
+          or totals.sha256.has(precinct) {
         latest.expected.precincts.any(expected => expected == precinct)
       }
     })
@@ -167,7 +177,7 @@ spec fn accounts_for_each_ballot(totals: Snapshot, expected: Election) -> Bool {
 }
 
 pub spec fn may_replace(new: Snapshot, shown: Snapshot) -> Bool {
-  is_as_new(new, shown) and keeps_counting(new, shown)
+  is_as_new(new, shown) and keeps_counting(new, shown) and keeps_files(new, shown)
 }
 
 // Each precinct that `shown` counts or quarantines is still in `new`, at that revision or a later
@@ -186,6 +196,22 @@ spec fn keeps_counting(new: Snapshot, shown: Snapshot) -> Bool {
   }
 }
 
+// Only a correction changes which file a precinct's public results come from.
+spec fn keeps_files(new: Snapshot, shown: Snapshot) -> Bool {
+  (every precinct, revision in shown.counted { keeps_file(new, shown, precinct, revision) })
+    and (every precinct, absent in shown.missing {
+      if absent.revision is some(revision) { keeps_file(new, shown, precinct, revision) }
+    })
+}
+
+spec fn keeps_file(new: Snapshot, shown: Snapshot, precinct: Text, revision: Int) -> Bool {
+  if shown.sha256.get(precinct) is some(public) {
+    new.sha256.get(precinct) == public or has_reached(new, precinct, revision + 1)
+  } else {
+    true
+  }
+}
+
 spec fn has_reached(new: Snapshot, precinct: Text, revision: Int) -> Bool {
   (new.counted.get(precinct) is some(counted) and counted >= revision)
     or (new.missing.get(precinct)?.revision is some(quarantined) and quarantined >= revision)
@@ -200,6 +226,14 @@ spec fn lists(counted: Revision?, missing: Missing?, report: tally.Report?) -> B
     some(:unsound(reason)) => counted is none
       and missing == Missing { revision: latest.revision, reason }
     none => counted is none and missing == Missing { revision: none, reason: damaged }
+  }
+}
+
+spec fn names_file(sha256: Text?, report: tally.Report?) -> Bool {
+  if report is some(latest) and latest.verdict is not none {
+    sha256 == latest.sha256
+  } else {
+    sha256 is none
   }
 }
 

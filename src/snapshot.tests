@@ -1,3 +1,4 @@
+import ./results { FileId }
 import ./samples { sample_election, sound_file, unsound_file }
 
 test "a snapshot is written as JSON" {
@@ -10,7 +11,12 @@ test "a snapshot is written as JSON" {
       + `{"name":"Levy","votes":{"Yes":2,"No":10},"blank":4,"spoiled":0}],`
       + `"counted":{"p1":2},"missing":{"p2":{"revision":1,`
       + `"reason":"Mayor: 8 votes + 2 blank + 1 spoiled = 11, but 12 ballots were cast"},`
-      + `"p3":{"reason":"no results have arrived"}}}`
+      + `"p3":{"reason":"no results have arrived"}},"sha256":`
+      + json.object()
+        .put("p1", FileId.of("p1", 2, sound_file("p1", 2, ada: 10)).sha256)
+        .put("p2", FileId.of("p2", 1, unsound_file("p2", 1, ada: 5)).sha256)
+        .finish()
+      + `}`
 }
 
 test "totals can be larger than any precinct's number" {
