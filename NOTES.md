@@ -4,7 +4,7 @@
 - **Does every precinct vote in every contest?** The spec compares each contest with "the ballots cast", so we assume one ballot for the whole county. A file that leaves out a contest is quarantined.
 - **What counts while a correction is listed but can't be downloaded yet?** We keep the newest revision that has arrived, and its number is in each snapshot. The other choice is to list the precinct as missing, which would make the totals dip at every correction.
 - **What if the latest revision can't be checked at all,** because it's unreadable or names other contests or choices? We quarantine the precinct, as if its ballots didn't add up.
-- **What if the collection service lists a second file under a revision that has already arrived?** We keep the first, and log once that the second has to be sent as a new revision. A worker that never had the first, as after its folder is lost, can't tell, and publishes the second under the same number. To catch that too, snapshots would have to carry each file's hash.
+- **What if the collection service lists a second file under a revision that has already arrived?** We keep the first, and log once that the second has to be sent as a new revision. A worker that never had the first, as after its folder is lost, can tell by the hash in the public snapshot. It publishes nothing, and logs the precinct, until a new revision arrives. The other choice is to let public figures change with no correction.
 - **Which gives way when rules 2 and 6 clash?** If a precinct's results are public, but the worker has lost them or its copy is damaged, any snapshot would take them back. We keep rule 2, so the whole county waits until that one file, or a correction, has been fetched.
 - **May a precinct be taken out of the election file once it has public results?** We assume that it's a slip. The worker publishes nothing, and logs the precinct, until it's put back. One that has never reported can be taken out.
 - **May the ballot change once a precinct is counted in public?** We assume that this is a slip too, since the other choice lets one misspelled name wipe the public totals. The worker publishes nothing, and logs the precinct, until the election file is put back or each such precinct has sent a new revision. So a real change, such as a late write-in choice, holds up the county until then.

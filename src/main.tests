@@ -532,6 +532,7 @@ test "a restart with a mistake in the ballot takes no counted precinct from the 
   })
 }
 
+// What's public here has no hashes, as an earlier version would have left it.
 test "mending the ballot lifts a public quarantine that it caused" {
   with_services(() => {
     Peers.add(sound("p1", 1, 10))

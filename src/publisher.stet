@@ -65,6 +65,8 @@ fn refusal(precinct: Str, setback: Setback) -> error.Error {
   error.other(match setback {
     :dropped => "precinct {precinct} has public results, but isn't in the election file"
     :older => "a newer revision of {precinct} is public, and hasn't been imported here yet"
+    :other_file =>
+      "precinct {precinct} is public with another file under the same revision, and needs a new one"
     :uncounted => "precinct {precinct} is counted in public, but doesn't fit this election file"
   })
 }

@@ -96,9 +96,10 @@ fn add_up(contest: Contest, sound: [read Figures]) -> ContestTotals {
 
 // What the public would lose of a precinct's results, if one snapshot replaced another.
 pub type Setback =
-  | dropped    // it's no longer listed
-  | older      // it goes back to an older revision, or to none
-  | uncounted  // its votes leave the totals, with no correction
+  | dropped     // it's no longer listed
+  | older       // it goes back to an older revision, or to none
+  | other_file  // it comes from another file, with no correction
+  | uncounted   // its votes leave the totals, with no correction
 
 // Finds a precinct that keeps this snapshot from replacing `shown`.
 pub fn Snapshot.find_setback(self, shown: Snapshot) -> (Text, Setback)? {
@@ -126,6 +127,10 @@ fn Snapshot.setback_of(
   if revision > public_revision { return none }
   if not @counted.has(precinct) and not @missing.has(precinct) { return :dropped }
   if revision < public_revision { return :older }
+  if shown.sha256.get(precinct) is some(public) and @sha256.get(precinct) != public {
+    return :other_file
+  }
+
   if shown.counted.get(precinct) == revision and not @counted.has(precinct) { return :uncounted }
 
   none
