@@ -39,7 +39,8 @@ fn Upload.saved_as(self) -> Text { "state/e1/{@precinct}.{@revision}.{@hash()}.j
 shared type Services {
   uploads: List<Upload> = [],
   withdrawn: List<Upload> = [],  // files that were replaced under the same revision
-  snapshots: List<Text> = [],    // all that the public has been shown, in order
+  lists_newest_first: Bool = false,
+  snapshots: List<Text> = [],  // all that the public has been shown, in order
 }
 
 Services is Peers {
@@ -56,7 +57,7 @@ Services is Peers {
 }
 
 fn Services.listing(self) -> FakeResponse {
-  entries = @uploads.map(upload => {
+  var entries = @uploads.map(upload => {
     json.object()
       .put("precinct", upload.precinct)
       .put("revision", upload.revision)
@@ -64,6 +65,7 @@ fn Services.listing(self) -> FakeResponse {
       .finish()
   })
 
+  if @lists_newest_first { entries.reverse() }
   FakeResponse { body: json.object().raw_list("results", entries).finish() }
 }
 
@@ -134,6 +136,8 @@ fn revision_in(body: Str, name: Str) -> Int {
 }
 
 fn Services.add(edit self, take upload: Upload) { @uploads.push(upload) }
+
+fn Services.reverse_listing(edit self) { @lists_newest_first = true }
 
 // Stands in for an earlier run that published this.
 fn Services.show(edit self, take snapshot: Text) { @snapshots.push(snapshot) }
@@ -654,6 +658,18 @@ test "a second file that's listed during the first one's download isn't saved be
     Peers.reissue(second)
     wait(30s)
     expect public_view() == "p1@1 Ada=10" and read_file(second.saved_as()) is none
+  })
+}
+
+test "a second hash that's listed beside the first doesn't hide the file that's served" {
+  with_services(() => {
+    Peers.add(sound("p1", 1, 10))
+    Peers.add(sound("p1", 1, 99))  // It's listed, but a download gets the first.
+    if each(false, true) { Peers.reverse_listing() }
+
+    worker = start_worker()
+    expect_public("p1@1 Ada=10")
+    expect logs(worker, 10s, "p1 revision 1 isn't the file that first had that number")
   })
 }
 
