@@ -23,6 +23,21 @@ test "the highest revision wins, wherever it's listed" {
   expect listing.skipped.is_empty()
 }
 
+type Place = p1 | p2 | p9  // p9 isn't expected.
+type Small = Int where 1 <= it <= 3
+data Entry { place: Place, revision: Small, contents: Small }
+
+test "it keeps each file that no later revision replaces, in any order" (entries: List<Entry>) {
+  files = entries.map(one => FileId.of(one.place.name, one.revision, "{one.contents}"))
+  current = files.filter(file => {
+    file.precinct != "p9"
+      and not files.any(other => other.precinct == file.precinct and other.revision > file.revision)
+  })
+
+  listing = listing_of(files.map(file => json.encode(file)))
+  expect Set.of(listing.latest.values()) == Set.of(current)
+}
+
 test "a bad entry is skipped, and the rest are kept" {
   listing = listing_of([entry("../p9", 1), entry("p1", 0), "null", entry("p2", 1)])
   expect listing.latest.keys() == ["p2"]
