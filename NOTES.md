@@ -24,7 +24,7 @@
 - After a failed download, its slot rests for 1 s. A Retry-After lengthens the wait for the call that got it, up to 5 minutes: that one file, the next listing or the next snapshot.
 - A download that has the wrong hash, is over 16 MiB or can't be saved counts as failed, and doesn't quarantine its precinct.
 - A listing, or a reply with the latest snapshot, counts as failed if it's over 256 MiB.
-- Only a precinct's highest listed revision is fetched. Revisions can't be withdrawn: if the listing drops one or goes back, the saved one stays, so give a rehearsal its own election id or folder.
+- Only a precinct's highest listed revision is fetched. If it's listed with several hashes, the first download that matches one is kept. Revisions can't be withdrawn: if the listing drops one or goes back, the saved one stays, so give a rehearsal its own election id or folder.
 - A listed file that's for an unexpected precinct, is older than the saved one or has an unreadable entry is skipped, and logged once.
 - A saved file that no longer has the hash in its name is logged at the start, and fetched again. Until then its precinct is missing, and no earlier revision stands in for it. A file with no hash in its name is ignored.
 - The election file is read at the start. Saved files are judged again then, so mending it and restarting lifts a quarantine that it caused.

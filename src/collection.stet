@@ -3,7 +3,7 @@ import error
 import json { Json }
 import web
 import ./election { Election, Id }
-import ./results { FileId }
+import ./results { FileId, Revision }
 
 // This is room for two million entries. With no limit, a wrong Content-Length could end the worker.
 const max_listing_bytes = 256 << 20
@@ -11,8 +11,8 @@ const max_listing_bytes = 256 << 20
 pub type Collection { api: web.Client, election: Id }
 
 pub data Listing {
-  latest: Map<Text, FileId>,  // by precinct
-  skipped: List<Text>,        // what was wrong with each entry that was left out
+  latest: Set<FileId>,  // the files that no later revision replaces
+  skipped: List<Text>,  // what was wrong with each entry that was left out
 }
 
 // Each entry is read by itself, so that a bad one doesn't hold up the whole county.
@@ -23,28 +23,29 @@ pub fn Collection.from_env(election: Id, timeout: Duration) -> Collection {
   Collection { api: web.Client { ..api, timeout }, election }
 }
 
-// Finds the highest revision that the service has for each expected precinct.
+// Finds the highest revision that the service has for each expected precinct. If that's listed with
+// several hashes, it keeps them all, since only a download can show which file the service has.
 pub fn Collection.list(self, expected: Election) -> Listing {
   call = web.Request { max_body: max_listing_bytes }
   body = @api.request("/elections/{@election}/results", call).parse_json<ListingBody>()
 
   precincts = Set.of(expected.precincts)
-  var listing = Listing { latest: Map(), skipped: [] }
+  var files = List<FileId>(), highest = Map<Text, Revision>(), skipped = List<Text>()
   for entry in body.results {
     id = entry.decode<FileId>() catch e {
-      listing.skipped.push("{entry.text()} can't be read: {e}")
+      skipped.push("{entry.text()} can't be read: {e}")
       continue
     }
 
-    if not precincts.has(id.precinct) {
-      listing.skipped.push("{id.precinct} isn't an expected precinct")
-    } else if not (listing.latest.get(id.precinct) is some(other)
-        and other.revision > id.revision) {
-      listing.latest[id.precinct] = id
+    if precincts.has(id.precinct) {
+      highest[id.precinct] = max(id.revision, highest.get(id.precinct) else id.revision)
+      files.push(id)
+    } else {
+      skipped.push("{id.precinct} isn't an expected precinct")
     }
   }
 
-  listing
+  Listing { latest: Set.of(files.filter(id => id.revision == highest[id.precinct])), skipped }
 }
 
 // The hash tells a damaged download, which is worth trying again, from a file that's really wrong,

@@ -19,7 +19,7 @@ fn listing_of(entries: [Text]) -> Listing {
 
 test "the highest revision wins, wherever it's listed" {
   listing = listing_of([entry("p1", 2), entry("p1", 10), entry("p2", 1), entry("p1", 9)])
-  expect listing.latest.values() == [FileId.of("p1", 10, "abc"), FileId.of("p2", 1, "abc")]
+  expect listing.latest.keys() == [FileId.of("p1", 10, "abc"), FileId.of("p2", 1, "abc")]
   expect listing.skipped.is_empty()
 }
 
@@ -35,12 +35,12 @@ test "it keeps each file that no later revision replaces, in any order" (entries
   })
 
   listing = listing_of(files.map(file => json.encode(file)))
-  expect Set.of(listing.latest.values()) == Set.of(current)
+  expect listing.latest == Set.of(current)
 }
 
 test "a bad entry is skipped, and the rest are kept" {
   listing = listing_of([entry("../p9", 1), entry("p1", 0), "null", entry("p2", 1)])
-  expect listing.latest.keys() == ["p2"]
+  expect listing.latest.keys() == [FileId.of("p2", 1, "abc")]
   expect listing.skipped.size == 3 and listing.skipped[0] == "../p9 isn't an expected precinct"
 }
 
@@ -59,5 +59,5 @@ test "an entry that's odd JSON doesn't spoil the listing" {
     `{"precinct":"p1","revision":99999999999999999999,"sha256":""}`,
     `{"precinct":"p1","revision":1e999,"sha256":""}`,
   )
-  expect listing_of([odd, entry("p2", 1)]).latest.has("p2")
+  expect listing_of([odd, entry("p2", 1)]).latest.has(FileId.of("p2", 1, "abc"))
 }

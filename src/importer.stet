@@ -42,7 +42,7 @@ fn Importer.keep_listing(self, interval: Duration) {
 fn Importer.plan_downloads(self, edit warned: Set<Text>) {
   listing = @source.list(@expected)
   var needed = List<FileId>(), skipped = listing.skipped
-  for _, id in listing.latest {
+  for id in listing.latest {
     match County.standing(id) {
       :needed => needed.push(id)
       :held => {}
