@@ -732,6 +732,23 @@ test "a damaged file that was never public is missing until it's fetched, and ho
   })
 }
 
+test "a saved file that can't be read holds up no other, and is fetched again" {
+  with_services(() => {
+    for upload in [sound("p1", 1, 10), sound("p1", 2, 20), sound("p2", 1, 200)] {
+      Peers.add(upload)
+      write_file(upload.saved_as(), upload.file())
+    }
+
+    main_host().edit_disk(disk => { disk.denied = [sound("p1", 2, 20).saved_as()] })
+    worker = start_worker()
+    expect_public("p2@1 Ada=200")
+    expect worker.stderr().contains("can't be read, and will be fetched again")
+
+    main_host().edit_disk(disk => { disk.denied = [] })
+    expect_public("p1@2 p2@1 Ada=220", 40s)
+  })
+}
+
 // ## Any failure at any point
 // The fake publishing service checks the rules on each snapshot that it's sent.
 
