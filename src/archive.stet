@@ -36,6 +36,9 @@ pub fn Archive.restore(self, expected: Election) -> Tally {
       and id.names(contents)
   }
 
+  // Only a fault in the folder as a whole stops a run, and never one in a single file.
+  claim if fails { io.list_names failed _ }
+
   // A save that fails may still leave its file. If another then took its revision number, the later
   // one is the one that was counted.
   var newest = Map<Text, FileId>()
