@@ -26,7 +26,7 @@
 - A listing, or a reply with the latest snapshot, counts as failed if it's over 256 MiB.
 - Only a precinct's highest listed revision is fetched. If it's listed with several hashes, the first download that matches one is kept. Revisions can't be withdrawn: if the listing drops one or goes back, the saved one stays, so give a rehearsal its own election id or folder.
 - A listed file that's for an unexpected precinct, is older than the saved one or has an unreadable entry is skipped, and logged once.
-- A saved file that no longer has the hash in its name is logged at the start, and fetched again. Until then its precinct is missing, and no earlier revision stands in for it. A file with no hash in its name is ignored.
+- A saved file that can't be read, or no longer has the hash in its name, is logged at the start, and fetched again. Until then its precinct is missing, and no earlier revision stands in for it. A file with no hash in its name is ignored.
 - The election file is read at the start. Saved files are judged again then, so mending it and restarting lifts a quarantine that it caused.
 - A worker that has an older revision of some precinct than the public does, as after its folder is lost or a saved file is damaged, publishes nothing until it has caught up. It logs which precinct it's waiting for.
 - Two workers may run at once, but need the same election file, or each keeps replacing the other's snapshot.

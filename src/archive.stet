@@ -4,6 +4,7 @@
 // same folder. The hash is in the name so that it's saved in the same step as the file.
 import codec
 import io
+import system { FileTime }
 import ./election { Election }
 import ./results { FileId, Revision }
 import ./tally { Tally }
@@ -39,18 +40,16 @@ pub fn Archive.restore(self, expected: Election) -> Tally {
   // Only a fault in the folder as a whole stops a run, and never one in a single file.
   claim if fails { io.list_names failed _ }
 
-  // A save that fails may still leave its file. If another then took its revision number, the later
-  // one is the one that was counted.
-  var newest = Map<Text, FileId>()
-  for entry in io.list(@folder).sorted_by(entry => entry.stat.modified) {
-    id = parse_name(entry.name) else continue
-    if id.revision >= (newest.get(id.precinct)?.revision else 0) { newest[id.precinct] = id }
-  }
-
+  newest = @newest_of(io.list_names(@folder))
   var restored = Tally(expected)
   for precinct in expected.precincts {
     id = newest.get(precinct) else continue
-    file = @read(id)
+    file = @read(id) catch e {
+      Log.line("a saved file can't be read, and will be fetched again: {e}")
+      restored.note_damaged(id)
+      continue
+    }
+
     if id.names(file) {
       _ = restored.receive(id.precinct, id.revision, file)
     } else {
@@ -60,6 +59,30 @@ pub fn Archive.restore(self, expected: Election) -> Tally {
   }
 
   restored
+}
+
+fn Archive.newest_of(self, names: [Text]) -> Map<Text, FileId> {
+  var newest = Map<Text, FileId>()
+  for name in names {
+    id = parse_name(name) else continue
+    if newest.get(id.precinct) is some(other) and @is_older(id, other) { continue }
+    newest[id.precinct] = id
+  }
+
+  newest
+}
+
+// A save that fails may still leave its file. If another then took its revision number, the later
+// one is the one that was counted.
+fn Archive.is_older(self, id: FileId, other: FileId) -> Bool {
+  if id.revision != other.revision { return id.revision < other.revision }
+  @saved_at(id) < @saved_at(other)
+}
+
+// A file that can't be looked up gives way to one that can.
+fn Archive.saved_at(self, id: FileId) -> FileTime {
+  stat = io.stat(@path(id)) catch _ { none }
+  stat?.modified else FileTime.from_seconds(0)
 }
 
 fn Archive.read(self, id: FileId) -> List<u8> { io.read(@path(id)) }
