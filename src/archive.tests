@@ -78,3 +78,14 @@ test "of two files with one revision number, a later run gets the one that was s
   expect saved.restore(sample_election()).reports["p1"].sha256
     == FileId.of("p1", 1, sound_file("p1", 1, second)).sha256
 }
+
+test "what a later run counts outlasts a power cut, even if its save never finished" {
+  saved = Archive.open("state", sample_election())
+  Fs.failing_changes = [each(0..10)]
+  saved.add("p1", 1, sound_file("p1", 1, ada: 1)) catch _ {}
+  Fs.failing_changes = []
+
+  counted = Archive.open("state", sample_election()).restore(sample_election())
+  Disk.restart(each(0..4))
+  expect saved.restore(sample_election()).reports == counted.reports
+}
