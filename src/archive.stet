@@ -37,6 +37,12 @@ pub fn Archive.restore(self, expected: Election) -> Tally {
       and id.names(contents)
   }
 
+  // A power cut can't lose a file that was found, even if the run that saved it didn't sync its
+  // name.
+  claim if succeeds {
+    after io.list_names(_) returned _ { any io.sync(path) returned _ { path == @folder } }
+  }
+
   // Only a fault in the folder as a whole stops a run, and never one in a single file.
   claim if fails { io.list_names failed _ }
 
