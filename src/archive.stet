@@ -40,13 +40,17 @@ pub fn Archive.restore(self, expected: Election) -> Tally {
   // A power cut can't lose a file that was found, even if the run that saved it didn't sync its
   // name.
   claim if succeeds {
-    after io.list_names(_) returned _ { any io.sync(path) returned _ { path == @folder } }
+    after io.list_names(_) returned _ {
+      any io.sync(path) returned _ { path == @folder }
+    }
   }
 
   // Only a fault in the folder as a whole stops a run, and never one in a single file.
-  claim if fails { io.list_names failed _ }
+  claim if fails { io.list_names failed _ or io.sync failed _ }
 
   newest = @newest_of(io.list_names(@folder))
+  io.sync(@folder)
+
   var restored = Tally(expected)
   for precinct in expected.precincts {
     id = newest.get(precinct) else continue

@@ -89,3 +89,10 @@ test "what a later run counts outlasts a power cut, even if its save never finis
   Disk.restart(each(0..4))
   expect saved.restore(sample_election()).reports == counted.reports
 }
+
+test "a disk that can't sync a folder can still be used" {
+  Fs.can_sync_folders = false
+  saved = Archive.open("state", sample_election())
+  saved.add("p1", 1, sound_file("p1", 1, ada: 1))
+  expect saved.restore(sample_election()).reports.keys() == ["p1"]
+}
