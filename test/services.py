@@ -56,11 +56,14 @@ class Handler(http.server.BaseHTTPRequestHandler):
             status, body, delay = self.server.answer(self.command, self.path, request_body)
         time.sleep(delay)
         self.send_response(status)
+        self.send_body(body)
+
+    do_PUT = do_GET
+
+    def send_body(self, body):
         self.send_header("Content-Length", str(len(body)))
         self.end_headers()
         self.wfile.write(body)
-
-    do_PUT = do_GET
 
     def log_message(self, *_):
         pass

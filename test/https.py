@@ -1,0 +1,81 @@
+#!/usr/bin/env python3
+# Runs the built worker against services that use https, with each way that a server can mark the end of a reply.
+import json
+import os
+import shutil
+import ssl
+import subprocess
+import sys
+import time
+
+sys.dont_write_bytecode = True
+from services import Handler, Services
+
+if not shutil.which("openssl"):
+    with open(os.environ["SKIP_FILE"], "w") as file:
+        file.write("it needs openssl to make a certificate")
+    sys.exit()
+
+new_certificate = "openssl req -x509 -newkey rsa:2048 -nodes -days 2"
+for options in [
+    "-subj /CN=root -keyout root.key -out root.pem",
+    "-subj /CN=services -keyout services.key -out services.pem -CA root.pem -CAkey root.key"
+    " -addext basicConstraints=CA:FALSE -addext subjectAltName=IP:127.0.0.1",
+]:
+    subprocess.run(f"{new_certificate} {options}".split(), check=True, capture_output=True)
+
+tls = ssl.SSLContext(ssl.PROTOCOL_TLS_SERVER)
+tls.load_cert_chain("services.pem", "services.key")
+
+
+class SecureServices(Services):
+    def get_request(self):
+        connection, address = super().get_request()
+        return tls.wrap_socket(connection, server_side=True, do_handshake_on_connect=False), address
+
+
+class ChunkingHandler(Handler):
+    def send_body(self, body):
+        self.send_header("Transfer-Encoding", "chunked")
+        self.end_headers()
+        self.wfile.write(b"%x\r\n%s\r\n0\r\n\r\n" % (len(body), body))
+
+
+class ClosingHandler(Handler):
+    def send_body(self, body):
+        self.send_header("Connection", "close")
+        self.end_headers()
+        self.wfile.write(body)
+
+
+def run(handler, trust, is_done):
+    """Stops the worker once `is_done` holds of the snapshots and the log. Returns its exit code and the snapshots."""
+    services = SecureServices(0)
+    services.RequestHandlerClass = handler
+    levy = {"votes": {"Yes": 1}, "blank": 0, "spoiled": 0}
+    services.add({"precinct": "p1", "revision": 1, "ballots_cast": 1, "contests": {"Levy": levy}})
+
+    url = f"https://127.0.0.1:{services.server_port}"
+    settings = {"COLLECTION_URL": url, "COLLECTION_TOKEN": "a", "PUBLISHING_URL": url, "PUBLISHING_TOKEN": "b"}
+    command = [os.environ["PROGRAM"], "election.json", handler.__name__, "--interval", "200ms"]
+    worker = subprocess.Popen(command, env=os.environ | settings | trust, stderr=open("log", "w"))
+    try:
+        deadline = time.monotonic() + 20
+        while not is_done(services.snapshots, open("log").read()):
+            assert worker.poll() is None and time.monotonic() < deadline, open("log").read()[-1000:]
+            time.sleep(0.1)
+        worker.terminate()
+        return worker.wait(15), services.snapshots
+    finally:
+        worker.kill()
+
+
+with open("election.json", "w") as file:
+    json.dump({"id": "e1", "precincts": ["p1"], "contests": [{"name": "Levy", "choices": ["Yes"]}]}, file)
+
+assert run(Handler, {}, lambda _, log: "certificate isn't trusted" in log) == (1, [])
+
+trust = {"SSL_CERT_FILE": os.path.abspath("root.pem")}
+for handler in [Handler, ChunkingHandler, ClosingHandler]:
+    code, snapshots = run(handler, trust, lambda snapshots, _: snapshots and snapshots[-1]["counted"])
+    assert code == 0 and snapshots[-1]["counted"] == {"p1": 1}, handler.__name__
