@@ -67,4 +67,4 @@ Each item ends with where its proof stops. The rules are numbered as in [NOTES.m
 - Each download has its listed hash, and each saved file that's read back has the hash in its name. It's proved that no file is counted, or quarantines its precinct, without passing that check.
 
 ## What's only tested
-The wording of reasons, reading the listing, timeouts, pauses, stopping, and that results get published in the end. src/main.tests runs the whole worker against fake services, with lost and late calls, kills, power cuts, a full disk, damaged and reissued files and a second worker, and checks every number in every snapshot that's sent. test/large_county.py runs the built program on 5,000 precincts and 30 contests, which takes it a few seconds and about 75 MB. No test uses https.
+The wording of reasons, reading the listing, timeouts, pauses, stopping, and that results get published in the end. src/main.tests runs the whole worker against fake services, with lost and late calls, kills, power cuts, a full disk, damaged and reissued files and a second worker, and checks every number in every snapshot that's sent. test/large_county.py runs the built program on 5,000 precincts and 30 contests, which takes it a few seconds and about 75 MB. test/https.py runs it over https.

@@ -26,7 +26,8 @@ pub fn Collection.from_env(election: Id, timeout: Duration) -> Collection {
 // Finds the highest revision that the service has for each expected precinct. If that's listed with
 // several hashes, it keeps them all, since only a download can show which file the service has.
 pub fn Collection.list(self, expected: Election) -> Listing {
-  call = web.Request { max_body: max_listing_bytes }
+  // A reply needn't give its length, since JSON that's cut short can't be read.
+  call = web.Request { max_body: max_listing_bytes, allow_close_delimited: true }
   body = @api.request("/elections/{@election}/results", call).parse_json<ListingBody>()
 
   precincts = Set.of(expected.precincts)

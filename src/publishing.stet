@@ -26,7 +26,8 @@ pub fn Publishing.latest(self) -> Published? {
     any web.Response.parse_json<Published>(_) returned shown { identical(shown, public) }
   }
 
-  call = web.Request { max_body: max_snapshot_bytes }
+  // A reply needn't give its length, since JSON that's cut short can't be read.
+  call = web.Request { max_body: max_snapshot_bytes, allow_close_delimited: true }
   response = @api.request(
     "/elections/{@election}/snapshots/latest",
     call,
