@@ -19,6 +19,7 @@ pub fn Schedule.plan(edit self, files: [FileId], now: MonotonicTime) {
     @wanted.get(file) == ((old @wanted).get(file) else Turn { due: now })
   }
 
+  claim every file, _ in @wanted { files.has(file) }
   claim identical(@running, old @running)
 
   @wanted = Map.of(files, file => (file, @wanted.get(file) else Turn { due: now }))
@@ -36,6 +37,13 @@ pub fn Schedule.start(edit self, now: MonotonicTime) -> FileId? {
     is_ready(old self, chosen, now) and every file, turn in @wanted {
       not (is_ready(old self, file, now) and goes_before(turn, @wanted[chosen]))
     }
+  }
+
+  // Only the revision that's handed out is marked as being fetched.
+  claim every key: (Text, Revision) {
+    @running.has(key)
+      == ((old @running).has(key)
+        or (result is some(chosen) and key == (chosen.precinct, chosen.revision)))
   }
 
   claim identical(@wanted, old @wanted)
@@ -65,6 +73,7 @@ pub fn Schedule.start(edit self, now: MonotonicTime) -> FileId? {
 
 pub fn Schedule.finish(edit self, file: FileId) {
   claim not @wanted.has(file) and delays_no_other(old self, self, file)
+  claim frees_only(old self, self, file)
 
   @running.swap_remove((file.precinct, file.revision))
   _ = @wanted.swap_remove(file)
@@ -73,7 +82,7 @@ pub fn Schedule.finish(edit self, file: FileId) {
 // `requested` is how long the service asked to be left alone. Only this file waits for that.
 pub fn Schedule.retry_later(edit self, file: FileId, now: MonotonicTime, requested: Duration) {
   // A failure delays no other file, and this one gets another turn.
-  claim delays_no_other(old self, self, file)
+  claim delays_no_other(old self, self, file) and frees_only(old self, self, file)
 
   claim if (old @wanted).has(file) { is_ready(self, file, now + max(30s, requested)) }
 
@@ -93,9 +102,16 @@ spec fn is_ready(schedule: Schedule, file: FileId, now: MonotonicTime) -> Bool {
 }
 
 spec fn delays_no_other(was: Schedule, now: Schedule, file: FileId) -> Bool {
-  (every other: FileId {
+  every other: FileId {
     other == file or now.wanted.get(other) == was.wanted.get(other)
-  }) and (every busy in now.running { was.running.has(busy) })
+  }
+}
+
+// The file's revision is no longer marked as being fetched, and the others are as they were.
+spec fn frees_only(was: Schedule, now: Schedule, file: FileId) -> Bool {
+  every key: (Text, Revision) {
+    now.running.has(key) == (was.running.has(key) and key != (file.precinct, file.revision))
+  }
 }
 
 spec fn goes_before(turn: Turn, other: Turn) -> Bool {
