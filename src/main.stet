@@ -80,6 +80,8 @@ fn run(options: Options) -> u8 {
 
 // Everything that was imported is already on disk, but the public may not have the last of it.
 fn finish(outlet: Publishing) -> u8 {
+  claim if result == 0 { publisher.publish returned _ }
+
   tasks.uncanceled(last_publish_limit, () => publisher.publish(outlet)) catch e {
     return io.report(1, "stopped, and the published totals may be behind until the next run: {e}")
   }

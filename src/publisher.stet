@@ -45,6 +45,15 @@ pub fn publish(service: Publishing) {
         and taken == public.snapshot)
   }
 
+  // It holds nothing back, unless the service fails or the public would lose something.
+  claim if fails {
+    Publishing.latest failed _
+      or Publishing.put failed _
+      or (last Publishing.latest returned some(public)
+        and last County.snapshot returned taken
+        and not snapshot.may_replace(taken, public.snapshot))
+  }
+
   shown = service.latest()
   current = County.snapshot()
   if shown is some(public) {

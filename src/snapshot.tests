@@ -74,3 +74,18 @@ test "each snapshot matches a plain model" (arrivals: List<Arrival>) {
     ]
   }
 }
+
+// Were this false, the checks on publishing could hold up the county on an ordinary night.
+test "a worker's snapshot can always replace its earlier ones" (arrivals: List<Arrival>) {
+  var latest = Tally(sample_election()), earlier = List<Snapshot>()
+  for arrival in arrivals {
+    name = arrival.place.name
+    cast = Int(arrival.ada) + if arrival.is_sound { 6 } else { 5 }
+    earlier.push(json.decode<Snapshot>(json.encode(Snapshot.of(latest))))
+    file = samples.result_file(name, arrival.revision, arrival.ada, cast)
+    _ = latest.receive(name, arrival.revision, file)
+
+    current = Snapshot.of(latest)
+    for shown in earlier { expect current.find_setback(shown) is none }
+  }
+}
