@@ -79,6 +79,16 @@ test "of two files with one revision number, a later run gets the one that was s
     == FileId.of("p1", 1, sound_file("p1", 1, second)).sha256
 }
 
+test "of two files with one revision number, one that can't be looked up gives way" {
+  (good, bad) = each((1, 2), (2, 1))
+  saved = Archive.open("state", sample_election())
+  for ada in [good, bad] { saved.add("p1", 1, sound_file("p1", 1, ada)) }
+
+  Fs.denied = ["state/e1/{file_name(FileId.of("p1", 1, sound_file("p1", 1, bad)))}"]
+  expect saved.restore(sample_election()).reports["p1"].sha256
+    == FileId.of("p1", 1, sound_file("p1", 1, good)).sha256
+}
+
 test "what a later run counts outlasts a power cut, even if its save never finished" {
   saved = Archive.open("state", sample_election())
   Fs.failing_changes = [each(0..10)]
