@@ -5,9 +5,11 @@
 - **What counts while a correction is listed but can't be downloaded yet?** We keep the newest revision that has arrived, and its number is in each snapshot. The other choice is to list the precinct as missing, which would make the totals dip at every correction.
 - **What if the latest revision can't be checked at all,** because it's unreadable or names other contests or choices? We quarantine the precinct, as if its ballots didn't add up.
 - **What if the collection service lists a second file under a revision that has already arrived?** We keep the first, and log once that the second has to be sent as a new revision. A worker that never had the first, as after its folder is lost, can tell by the hash in the public snapshot. It publishes nothing, and logs the precinct, until a new revision arrives. The other choice is to let public figures change with no correction.
-- **Which gives way when rules 2 and 6 clash?** If a precinct's results are public, but the worker has lost them or its copy is damaged, any snapshot would take them back. We keep rule 2, so the whole county waits until that one file, or a correction, has been fetched.
+- **Which gives way when rules 2 and 6 clash?** If a precinct's results are public, but the worker has lost them or its copy is damaged, any snapshot would take them back. We keep rule 2, so the whole county waits until that one file, or a correction, has been fetched. The collection service has to list it for that, and if the damaged copy can't be overwritten, the clerk has to remove it.
 - **May a precinct be taken out of the election file once it has public results?** We assume that it's a slip. The worker publishes nothing, and logs the precinct, until it's put back. One that has never reported can be taken out.
 - **May the ballot change once a precinct is counted in public?** We assume that this is a slip too, since the other choice lets one misspelled name wipe the public totals. The worker publishes nothing, and logs the precinct, until the election file is put back or each such precinct has sent a new revision. So a real change, such as a late write-in choice, holds up the county until then.
+- **How long may many failing files delay a good one?** Nobody can tell that a file will fail until it has been tried, and each try takes a slot for up to the timeout and 1 s more. So with the defaults, a file that's listed behind 80 new ones waits 10 s if they all fail at once, and 110 s if they all stall. We take rule 6 to allow that. A larger `--downloads` shortens it.
+- **Should the worker make its folder again if that's removed while it runs?** We don't, since the disk may have gone. Each save fails and is logged, until the folder is put back or the worker is restarted.
 
 ## Rules that must always hold
 1. A snapshot's totals are the sum of one whole revision from each precinct that it counts. No vote is counted twice, and no two revisions are mixed. A revision that has arrived always stands for the same file.
@@ -29,5 +31,5 @@
 - A saved file that can't be read, or no longer has the hash in its name, is logged at the start, and fetched again. Until then its precinct is missing, and no earlier revision stands in for it. A file with no hash in its name is ignored.
 - The election file is read at the start. Saved files are judged again then, so mending it and restarting lifts a quarantine that it caused.
 - A worker that has an older revision of some precinct than the public does, as after its folder is lost or a saved file is damaged, publishes nothing until it has caught up. It logs which precinct it's waiting for.
-- Two workers may run at once, but need the same election file, or each keeps replacing the other's snapshot.
+- Two workers may run at once, but need the same election file. Otherwise one is held back, or each keeps replacing the other's snapshot.
 - Precinct ids have to differ by more than case.

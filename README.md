@@ -58,13 +58,13 @@ Each item ends with where its proof stops. The rules are numbered as in [NOTES.m
 - **Judging a file** (rule 3, src/results.stet). A file is accepted just when it can be read, is marked with the right precinct and revision, has the ballot's contests and choices, and each contest's votes plus blank and spoiled ballots equal the ballots cast. Reading the JSON is left to Stet's library.
 - **Corrections** (rules 1 and 2, src/tally.stet). A newer revision replaces everything that's held for its precinct, and nothing of another's. No precinct goes back to an older revision, and only a new revision changes figures that are held. That covers one run. Finding each precinct's newest saved file for the next run is only tested.
 - **What's published** (rules 1, 3 and 4, src/main.stet, src/snapshot.stet and src/publishing.stet). The JSON that's sent is a snapshot of the worker's tally at one instant. Each total is the sum over the precincts whose latest revision to arrive is sound, and the county's ballots add up too. Each expected precinct is listed as counted, or else as missing with the reason. The JSON's field names, and the URL that it goes to, are only tested.
-- **No going back in public** (rule 2, src/publisher.stet). A snapshot is sent under the number after the one that the service last showed. Every precinct that's counted or quarantined in that one is still listed, at the same revision or a later one. This relies on the service refusing other numbers. It compares only revision numbers, so two things can still change a precinct's public figures under the same number: a restart with other contests or choices in the election file, and a second file for that revision that reaches a worker which never had the first.
-- **Saving** (rule 5, src/importer.stet and src/archive.stet). A download is counted only after it has been saved and synced. That a later run finds it is only tested.
+- **No going back in public** (rule 2, src/publisher.stet). A snapshot is sent under the number after the one that the service last showed. Every precinct that's counted or quarantined in that one is still listed, at the same revision or a later one. Unless it's a later one, its file has the same hash, if the public snapshot gave one, and a counted precinct is still counted. A try at publishing fails only if a call to the service fails, or the snapshot would break one of those rules. This relies on the service refusing other numbers, and giving back the whole snapshot that it was sent.
+- **Saving** (rule 5, src/importer.stet and src/archive.stet). A download is counted only after it has been saved and synced, and a later run syncs the folder before it uses the files that it found. A failure to read one of them doesn't stop that run. That it finds the right ones is only tested.
 - **Taking turns** (rule 6, src/schedule.stet). A slot that asks for work gets a file whenever one is due and that revision isn't being fetched: an untried one, or else the one that's longest overdue. A failure puts off only that file, for at most 30 s or the wait that the service asked for. How long a slot stays busy is only tested.
 
 ## What's checked as it runs
 - The election lists no precinct, contest or choice twice.
-- Each download has its listed hash, and each saved file that's read back has the hash in its name. It's proved that no file is counted, or quarantines its precinct, without passing that check.
+- Each download has its listed hash, and each saved file that's read back has the hash in its name. It's proved that no file is counted, or quarantines its precinct, without passing that check. Working out the hash is only tested.
 
 ## What's only tested
 The wording of reasons, reading the listing, timeouts, pauses, stopping, and that results get published in the end. src/main.tests runs the whole worker against fake services, with lost and late calls, kills, power cuts, a full disk, damaged and reissued files and a second worker, and checks every number in every snapshot that's sent. test/large_county.py runs the built program on 5,000 precincts and 30 contests, which takes it a few seconds and about 75 MB. test/https.py runs it over https.

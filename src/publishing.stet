@@ -7,7 +7,7 @@ import web
 import ./election { Id }
 import ./snapshot { Snapshot }
 
-// The largest counties need about 1 MB. With no limit, a wrong Content-Length could end the worker.
+// The largest counties need under 1 MB. With no limit, a wrong Content-Length could end the worker.
 const max_snapshot_bytes = 256 << 20
 
 pub type Publishing { api: web.Client, election: Id }
