@@ -1,15 +1,7 @@
 # Notes
 
 ## Open questions
-- **Does every precinct vote in every contest?** The spec compares each contest with "the ballots cast", so we assume one ballot for the whole county. A file that leaves out a contest is quarantined.
-- **What counts while a correction is listed but can't be downloaded yet?** We keep the newest revision that has arrived, and its number is in each snapshot. The other choice is to list the precinct as missing, which would make the totals dip at every correction.
-- **What if the latest revision can't be checked at all,** because it's unreadable or names other contests or choices? We quarantine the precinct, as if its ballots didn't add up.
-- **What if the collection service lists a second file under a revision that has already arrived?** We keep the first, and log once that the second has to be sent as a new revision. A worker that never had the first, as after its folder is lost, can tell by the hash in the public snapshot. It publishes nothing, and logs the precinct, until a new revision arrives. The other choice is to let public figures change with no correction.
-- **Which gives way when rules 2 and 6 clash?** If a precinct's results are public, but the worker has lost them or its copy is damaged, any snapshot would take them back. We keep rule 2, so the whole county waits until that one file, or a correction, has been fetched. The collection service has to list it for that, and if the damaged copy can't be overwritten, the clerk has to remove it.
-- **May a precinct be taken out of the election file once it has public results?** We assume that it's a slip. The worker publishes nothing, and logs the precinct, until it's put back. One that has never reported can be taken out.
-- **May the ballot change once a precinct is counted in public?** We assume that this is a slip too, since the other choice lets one misspelled name wipe the public totals. The worker publishes nothing, and logs the precinct, until the election file is put back or each such precinct has sent a new revision. So a real change, such as a late write-in choice, holds up the county until then.
-- **How long may many failing files delay a good one?** Nobody can tell that a file will fail until it has been tried, and each try takes a slot for up to the timeout and 1 s more. So with the defaults, a file that's listed behind 80 new ones waits 10 s if they all fail at once, and 110 s if they all stall. We take rule 6 to allow that. A larger `--downloads` shortens it.
-- **Should the worker make its folder again if that's removed while it runs?** We don't, since the disk may have gone. Each save fails and is logged, until the folder is put back or the worker is restarted.
+- **Should a reason also mention a contest that isn't in the election file at all?** The ticket lists only the election's own contests. So, as before, "the file has a contest that isn't on the ballot" is given only when none of those is at fault. A file with both kinds of fault can then take two corrections.
 
 ## Rules that must always hold
 1. A snapshot's totals are the sum of one whole revision from each precinct that it counts. No vote is counted twice, and no two revisions are mixed. A revision that has arrived always stands for the same file.
@@ -18,8 +10,22 @@
 4. Every snapshot lists each expected precinct once: as counted, or as missing with the reason.
 5. Stopping the worker loses nothing, even by a crash or a power cut. A later run picks up the work.
 6. A stalled or failing call doesn't hold up the other precincts. Once the services work again, the latest results get published.
+7. In every snapshot, a contest's votes, blank and spoiled ballots come only from counted precincts that vote in it, and add up to its own ballots cast.
+8. A contest shows as fully counted just when every precinct that votes in it is counted.
 
 ## Other rules
+### Settled with the owner
+- A precinct votes only in the contests that list it or one of its parts, and in those that have no list. Its file has just those, and any fault quarantines the whole precinct, in every contest.
+- While a correction is listed but can't be downloaded yet, the newest revision that has arrived still stands.
+- A latest revision that can't be checked at all, because it's unreadable or names other contests or choices, quarantines its precinct.
+- If the collection service lists a second file under a revision that has already arrived, the first is kept, and the worker logs once that the second has to be sent as a new revision. A worker that never had the first, as after its folder is lost, publishes nothing, and logs the precinct, until a new revision arrives.
+- Rule 6 gives way to rule 2. If a precinct's results are public, but the worker has lost them or its copy is damaged, the whole county waits until that file, or a correction, has been fetched. The collection service has to list it for that, and if the damaged copy can't be overwritten, the clerk has to remove it.
+- If a precinct with public results is taken out of the election file, the worker publishes nothing, and logs the precinct, until it's put back. One that has never reported can be taken out.
+- If a change to the ballot, a district or a split would uncount a precinct that's counted in public, the worker publishes nothing, and logs the precinct, until the election file is put back or each such precinct has sent a new revision. So a late write-in choice holds up the county until then.
+- Rule 6 allows many failing files to delay a good one, since each try takes a slot for up to the timeout and 1 s more. With the defaults, a file that's listed behind 80 new ones waits 10 s if they all fail at once, and 110 s if they all stall. A larger `--downloads` shortens it.
+- If the worker's folder is removed while it runs, it isn't made again. Each save fails and is logged, until the folder is put back or the worker is restarted.
+
+### The rest
 - The first snapshot is published at once, even if no precinct has reported. After that, one is sent only when it differs from the published one.
 - A failed call is retried for as long as the worker runs, even after a 401 or a 404, and each failure is logged. A listing or a snapshot is tried again after the interval, and a download after 1 s, doubling up to 30 s.
 - A free slot takes a file that hasn't been tried yet, or else the failed one that's longest overdue.
@@ -32,4 +38,8 @@
 - The election file is read at the start. Saved files are judged again then, so mending it and restarting lifts a quarantine that it caused.
 - A worker that has an older revision of some precinct than the public does, as after its folder is lost or a saved file is damaged, publishes nothing until it has caught up. It logs which precinct it's waiting for.
 - Two workers may run at once, but need the same election file. Otherwise one is held back, or each keeps replacing the other's snapshot.
-- Precinct ids have to differ by more than case.
+- Precinct ids have to differ by more than case, and so do the parts of one precinct.
+- The worker names only the first mistake in an election file's splits and districts, and looks at the splits first. A contest's `"precincts": null` is refused, and doesn't mean the whole county.
+- A contest may list every part of a precinct in place of the precinct.
+- An unsplit precinct's file may have `"splits": {}`, since that gives no parts.
+- A reason gives one fault for each contest: the first of a contest that's left out or not voted in, a choice that's left out, an extra choice and a wrong sum.
