@@ -216,7 +216,8 @@ test "it downloads each file once, saves it and says what became of it" {
       `skipped a listed file: "p9 isn't an expected precinct"`,
       "precinct p1 revision 1 is counted",
       "precinct p2 revision 1 is quarantined: "
-        + `"Mayor: 8 votes + 2 blank + 1 spoiled = 11, but 12 ballots were cast"`,
+        + `"Mayor: 8 votes + 2 blank + 1 spoiled = 11, but 12 ballots were cast; `
+        + `Levy: 7 votes + 4 blank + 0 spoiled = 11, but 12 ballots were cast"`,
     ]
     expect since.outgoing_calls("GET /elections/e1/results/").size == 2
     expect read_file(sound("p1", 1, 10).saved_as()) == sound_file("p1", 1, 10)

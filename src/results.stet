@@ -96,9 +96,9 @@ pub fn judge(expected: Election, precinct: Str, revision: Revision, file: [u8]) 
 fn fault(figures: Figures, expected: Election) -> Text? {
   claim (result is none) == is_sound(figures, expected)
 
-  for contest in expected.contests {
-    if fault_in(figures, contest) is some(reason) { return reason }
-  }
+  // The reason gives every contest that's at fault, so that one correction can mend them all.
+  reasons = expected.contests.filter_map(contest => fault_in(figures, contest))
+  if not reasons.is_empty() { return reasons.join("; ") }
 
   if figures.contests.size != expected.contests.size {
     return "the file has a contest that isn't on the ballot"

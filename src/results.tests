@@ -24,6 +24,14 @@ test "the reason gives the contest and its arithmetic" {
     == "Levy: 12 votes + 3 blank + 0 spoiled = 15, but 16 ballots were cast"
 }
 
+test "the reason gives every contest that's at fault, in the election file's order" {
+  file = `{"precinct": "p1", "revision": 1, "ballots_cast": 3, "contests": {`
+    + `"Levy": {"votes": {"Yes": 1, "No": 1}, "blank": 0, "spoiled": 0},`
+    + `"Mayor": {"votes": {"Ada": 3}, "blank": 0, "spoiled": 0}}}`
+  expect verdict(file)
+    == "Mayor: Ben is left out; Levy: 2 votes + 0 blank + 0 spoiled = 2, but 3 ballots were cast"
+}
+
 test "a file has to match the ballot" {
   expect verdict_with("Levy", "Bond") == "Levy: the contest is left out"
   expect verdict_with("Ben", "Cy") == "Mayor: Ben is left out"

@@ -10,7 +10,8 @@ test "a snapshot is written as JSON" {
       + `{"name":"Mayor","votes":{"Ada":10,"Ben":3},"blank":2,"spoiled":1},`
       + `{"name":"Levy","votes":{"Yes":2,"No":10},"blank":4,"spoiled":0}],`
       + `"counted":{"p1":2},"missing":{"p2":{"revision":1,`
-      + `"reason":"Mayor: 8 votes + 2 blank + 1 spoiled = 11, but 12 ballots were cast"},`
+      + `"reason":"Mayor: 8 votes + 2 blank + 1 spoiled = 11, but 12 ballots were cast; `
+      + `Levy: 7 votes + 4 blank + 0 spoiled = 11, but 12 ballots were cast"},`
       + `"p3":{"reason":"no results have arrived"}},"sha256":`
       + json.object()
         .put("p1", FileId.of("p1", 2, sound_file("p1", 2, ada: 10)).sha256)
