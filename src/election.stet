@@ -1,13 +1,27 @@
-// What the clerk expects: the county's precincts, and the contests on its ballot.
+// What the clerk expects: the county's precincts, and the contests on their ballots.
 import json { Json }
+import ./district { District }
 
 // An id goes into URLs and file names, so it only has characters that are safe in both.
 pub type Id = Text where is_id(it), "must be 1 to 100 letters, digits, hyphens or underscores"
 
 pub type Name = Text where not it.is_blank(), "can't be blank"
 
-pub data Contest { name: Name, choices: List<Name> }
+// With no district, the whole county votes in it.
+pub data Contest { name: Name, choices: List<Name>, district: District? = none }
   where not choices.is_empty(), "needs a choice", are_distinct(choices), "lists a choice twice"
+
+// Some tools write an empty list as null, which mustn't make a contest countywide.
+pub Contest is Json {
+  district as "precincts"
+  null_is_none = false
+}
+
+pub fn Contest.is_voted_in(self, precinct: Text) -> Bool {
+  claim result == takes_part(precinct, self)
+
+  if @district is some(district) { district.touches(precinct) } else { true }
+}
 
 // Some disks ignore case in file names, so precincts have to differ by more than that.
 pub data Election { id: Id, precincts: List<Id>, contests: List<Contest> }
@@ -18,9 +32,35 @@ pub data Election { id: Id, precincts: List<Id>, contests: List<Contest> }
 
 pub Election is Json
 
+// Finds the first mistake in who votes in what. These rules aren't in the type's `where`, since
+// their messages have to name the entry at fault.
+pub fn Election.find_mistake(self) -> LogLine? {
+  known = Set.of<Text>(@precincts)
+  var voting = Set<Text>()
+  for contest in @contests {
+    district = contest.district else continue
+    if district.find_mistake(known) is some(mistake) {
+      return "the contest {contest.name} {mistake}"
+    }
+
+    voting.extend(district.entries)
+  }
+
+  if @contests.any(contest => contest.district is none) { return none }
+
+  idle = try @precincts.first_where(precinct => not voting.has(precinct))
+  "precinct {idle} votes in no contest"
+}
+
 fn is_id(text: Str) -> Bool {
   1 <= text.size <= 100
     and text.bytes.all(byte => byte.is_letter() or byte.is_digit() or byte is '-' | '_')
 }
 
 fn are_distinct(names: [Text]) -> Bool { Set.of(names).size == names.size }
+
+// ## Terms for the claims
+
+pub spec fn takes_part(precinct: Text, contest: Contest) -> Bool {
+  if contest.district is some(district) { district.entries.has(precinct) } else { true }
+}

@@ -1,3 +1,5 @@
+import ./samples { wards_election, wards_file }
+
 const sample =
   `{"id":"e1","precincts":["p1","p2"],"contests":[{"name":"Mayor","choices":["Ada","Ben"]}]}`
 
@@ -24,4 +26,41 @@ test "nothing may be empty" {
   expect refusal(`"Ada","Ben"`, "").contains("needs a choice")
   expect refusal(`{"name":"Mayor","choices":["Ada","Ben"]}`, "").contains("needs a contest")
   expect refusal("Ada", " ").contains("can't be blank")
+}
+
+// ## Districts
+
+// The mistake in the county with wards, once `part` has been replaced.
+fn mistake(part: Str, replacement: Str) -> Text {
+  changed = json.decode_strict<Election>(wards_file.replace(part, replacement)) catch e {
+    return "{e}"
+  }
+
+  if changed.find_mistake() is some(found) { "{found}" } else { "accepted" }
+}
+
+expect wards_election().find_mistake() is none
+
+test "a mistake in a district is named, with its contest" {
+  (list, problem) = each(
+    (`[]`, "has an empty list of precincts"),
+    (`["south", "ridge"]`, "lists ridge, which isn't a known precinct"),
+    (`["Harbor"]`, "lists Harbor, which isn't a known precinct"),
+    (`["harbor", "south", "harbor"]`, "lists harbor twice"),
+  )
+  expect mistake(`["south", "harbor"]`, list) == `the contest "Ward 2" ` + problem
+}
+
+test "a null list doesn't make a contest countywide" {
+  expect mistake(`["south", "harbor"]`, "null").contains("contests[2].precincts")
+}
+
+test "each precinct has to vote in some contest" {
+  expect mistake(`"harbor"],`, `"harbor", "ridge"],`) == "accepted"
+
+  local = wards_file.replace(`"Ben"]`, `"Ben"], "precincts": ["north"]`)
+  expect json.decode<Election>(local).find_mistake() is none
+
+  changed = json.decode<Election>(local.replace(`["south", "harbor"]`, `["south"]`))
+  expect changed.find_mistake()?.unquoted() == "precinct harbor votes in no contest"
 }

@@ -57,6 +57,10 @@ claim before Publishing.put(_, _, sent) {
 
 fn run(options: Options) -> u8 {
   expected = settings.json_file<Election>(options.election.path())
+  if expected.find_mistake() is some(mistake) {
+    return io.report(2, "precincts: in the election file, {mistake}")
+  }
+
   source = Collection.from_env(expected.id, options.timeout)
   outlet = Publishing.from_env(expected.id, options.timeout)
   saved = Archive.open(options.folder.path(), expected)

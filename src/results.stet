@@ -2,7 +2,7 @@
 import codec
 import json { Json }
 import sha256
-import ./election { Contest, Election }
+import ./election { Contest, Election, takes_part }
 
 // A precinct numbers its files from 1, and each correction has a higher number.
 pub type Revision = Int where it >= 1
@@ -49,8 +49,11 @@ pub spec fn ballots_in(figures: Figures, contest: Contest) -> Int {
     + spoiled_in(figures, contest.name)
 }
 
-// The file has all of the contest's choices and no others, and accounts for every ballot.
+// If its precinct votes in the contest, the file has all of the choices and no others, and accounts
+// for every ballot. Otherwise it doesn't have the contest.
 pub spec fn is_sound_in(figures: Figures, contest: Contest) -> Bool {
+  if not takes_part(figures.precinct, contest) { return not figures.contests.has(contest.name) }
+
   figures.contests.get(contest.name) is some(found)
     and (every choice in contest.choices { found.votes.has(choice) })
     and found.votes.size == contest.choices.size
@@ -59,7 +62,8 @@ pub spec fn is_sound_in(figures: Figures, contest: Contest) -> Bool {
 
 pub spec fn is_sound(figures: Figures, expected: Election) -> Bool {
   (every contest in expected.contests { is_sound_in(figures, contest) })
-    and figures.contests.size == expected.contests.size
+    and figures.contests.size
+      == expected.contests.count(contest => takes_part(figures.precinct, contest))
 }
 
 // Judges the file that the collection service gave as this revision of this precinct.
@@ -100,15 +104,19 @@ fn fault(figures: Figures, expected: Election) -> Text? {
   reasons = expected.contests.filter_map(contest => fault_in(figures, contest))
   if not reasons.is_empty() { return reasons.join("; ") }
 
-  if figures.contests.size != expected.contests.size {
-    return "the file has a contest that isn't on the ballot"
-  }
+  on_ballot = expected.contests.count(contest => contest.is_voted_in(figures.precinct))
+  if figures.contests.size != on_ballot { return "the file has a contest that isn't on the ballot" }
 
   none
 }
 
 fn fault_in(figures: Figures, contest: Contest) -> Text? {
   claim (result is none) == is_sound_in(figures, contest)
+
+  if not contest.is_voted_in(figures.precinct) {
+    if not figures.contests.has(contest.name) { return none }
+    return "{contest.name}: the precinct doesn't vote in this contest"
+  }
 
   found = figures.contests.get(contest.name) else return "{contest.name}: the contest is left out"
   var votes = 0

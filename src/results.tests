@@ -1,4 +1,6 @@
-import ./samples { result_file, sample_election, sound_file }
+import ./samples {
+  mayor, result_file, sample_election, sound_file, ward_1, ward_2, ward_file, wards_election,
+}
 
 fn verdict(file: [u8]) -> Text {
   match judge(sample_election(), "p1", 1, file) {
@@ -62,4 +64,28 @@ expect verdict_with(`"Ada": 10, "Ben": 3`, `"Ada": 4294967295, "Ben": 14`)
 test "a file that's cut short is unreadable" (position: u16) {
   file = sound_file("p1", 1, 10)
   expect verdict(file.bytes[..Int(position) % file.size]).starts_with("the file can't be read: ")
+}
+
+// ## Districts
+
+// The verdict on a file of 80 ballots from harbor, which is in Ward 2.
+fn harbor_verdict(contests: [Text]) -> Text {
+  match judge(wards_election(), "harbor", 1, ward_file("harbor", 1, 80, contests)) {
+    :sound(_) => "sound"
+    :unsound(reason) => reason
+  }
+}
+
+test "a file has just the contests that its precinct votes in" {
+  (county, ward) = (mayor([30, 50, 0, 0]), ward_2([44, 36, 0, 0]))
+  expect harbor_verdict([ward, county]) == "sound"
+  expect harbor_verdict([county]) == "Ward 2: the contest is left out"
+  expect harbor_verdict([county, ward, ward_1(each([0, 0, 0, 0], [44, 36, 0, 0]))])
+    == "Ward 1: the precinct doesn't vote in this contest"
+  expect harbor_verdict([county, ward_1([44, 36, 0, 0])])
+    == "Ward 1: the precinct doesn't vote in this contest; Ward 2: the contest is left out"
+
+  // This has as many contests as the election does.
+  expect harbor_verdict([county, ward, ward.replace("Ward 2", "Ward 9")])
+    == "the file has a contest that isn't on the ballot"
 }

@@ -38,3 +38,44 @@ pub fn sound_file(precinct: Str, revision: Int, ada: Int) -> Text {
 pub fn unsound_file(precinct: Str, revision: Int, ada: Int) -> Text {
   result_file(precinct, revision, ada, cast: ada + 7)
 }
+
+// ## A county with wards
+
+pub const wards_file = """
+  \{
+    "id": "e1",
+    "precincts": ["north", "south", "harbor"],
+    "contests": [
+      \{"name": "Mayor", "choices": ["Ada", "Ben"]},
+      \{"name": "Ward 1", "choices": ["Cy", "Di"], "precincts": ["north", "south"]},
+      \{"name": "Ward 2", "choices": ["Ed", "Flo"], "precincts": ["south", "harbor"]}
+    ]
+  }
+  """
+
+pub fn wards_election() -> Election {
+  json.decode_strict<Election>(wards_file) catch e { panic("the sample is valid") }
+}
+
+// A contest's first choice, second choice, blank and spoiled ballots.
+pub type Row = [Int; 4]
+
+pub fn mayor(row: Row) -> Text { contest_member("Mayor", "Ada", "Ben", row) }
+pub fn ward_1(row: Row) -> Text { contest_member("Ward 1", "Cy", "Di", row) }
+pub fn ward_2(row: Row) -> Text { contest_member("Ward 2", "Ed", "Flo", row) }
+
+fn contest_member(name: Str, first: Str, second: Str, row: Row) -> Text {
+  votes = json.object().put(first, row[0]).put(second, row[1]).finish()
+  """
+    "{name}": \{"votes": {votes}, "blank": {row[2]}, "spoiled": {row[3]}}
+    """
+}
+
+pub fn ward_file(precinct: Str, revision: Int, cast: Int, contests: [Text]) -> Text {
+  """
+    \{
+      "precinct": "{precinct}", "revision": {revision}, "ballots_cast": {cast},
+      "contests": \{{contests.join(", ")}}
+    }
+    """
+}

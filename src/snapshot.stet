@@ -1,6 +1,6 @@
 // The county's totals at one instant, as they're published.
 import json { Json }
-import ./election { Contest, Election, Id }
+import ./election { Contest, Election, Id, takes_part }
 import ./results { Figures, Revision, blank_in, spoiled_in, votes_in }
 import ./tally { Tally }
 
@@ -71,26 +71,28 @@ pub fn Snapshot.of(latest: Tally) -> Snapshot {
 
 fn add_up(contest: Contest, sound: [read Figures]) -> ContestTotals {
   proved require every figures in sound { results.is_sound_in(figures, contest) }
-  claim are_totals(result, contest, sound)
-  claim accounted_for(result, contest) == sound.sum(figures => figures.ballots_cast)
+  claim are_totals(result, contest, voters_among(sound, contest))
+  claim accounted_for(result, contest)
+    == voters_among(sound, contest).sum(figures => figures.ballots_cast)
 
-  proof totals_add_up(contest, sound)
+  voters = sound.filter(figures => contest.is_voted_in(figures.precinct))
+  proof totals_add_up(contest, voters)
 
   var votes = Map<Text, Int>()
   for at, choice in contest.choices {
     invariant every done in contest.choices[..at] {
       votes.get(done) is some(total)
-        and total == sound.sum(figures => votes_in(figures, contest.name, done))
+        and total == voters.sum(figures => votes_in(figures, contest.name, done))
     }
 
-    votes[choice] = sound.sum(figures => Int(figures.contests[contest.name].votes[choice]))
+    votes[choice] = voters.sum(figures => Int(figures.contests[contest.name].votes[choice]))
   }
 
   ContestTotals {
     name: contest.name,
     votes,
-    blank: sound.sum(figures => Int(figures.contests[contest.name].blank)),
-    spoiled: sound.sum(figures => Int(figures.contests[contest.name].spoiled)),
+    blank: voters.sum(figures => Int(figures.contests[contest.name].blank)),
+    spoiled: voters.sum(figures => Int(figures.contests[contest.name].spoiled)),
   }
 }
 
@@ -146,7 +148,7 @@ fn Snapshot.revision_of(self, precinct: Str) -> Int {
 pub spec fn is_snapshot_of(totals: Snapshot, latest: Tally) -> Bool {
   lists_each_precinct(totals, latest)
     and sums_sound_figures(totals, latest)
-    and accounts_for_each_ballot(totals, latest.expected)
+    and accounts_for_each_ballot(totals, latest)
 }
 
 // Each precinct is listed as its latest revision deserves, and nothing else is listed.
@@ -164,20 +166,24 @@ spec fn lists_each_precinct(totals: Snapshot, latest: Tally) -> Bool {
     })
 }
 
-// Each number is the sum over the precincts whose latest revision is sound.
+// Each number is the sum over the precincts whose latest revision is sound, and a contest's is over
+// just those that vote in it.
 spec fn sums_sound_figures(totals: Snapshot, latest: Tally) -> Bool {
   totals.ballots_cast == sound_figures(latest).sum(figures => figures.ballots_cast)
     and totals.contests.size == latest.expected.contests.size
     and (every at in 0..totals.contests.size {
-      are_totals(totals.contests[at], latest.expected.contests[at], sound_figures(latest))
+      contest = latest.expected.contests[at]
+      are_totals(totals.contests[at], contest, voters_among(sound_figures(latest), contest))
     })
 }
 
-// The county's own ballots add up, so the public never sees more votes than voters.
-spec fn accounts_for_each_ballot(totals: Snapshot, expected: Election) -> Bool {
-  totals.contests.size == expected.contests.size
+// Each contest's own ballots add up, so the public never sees more votes than voters.
+spec fn accounts_for_each_ballot(totals: Snapshot, latest: Tally) -> Bool {
+  totals.contests.size == latest.expected.contests.size
     and (every at in 0..totals.contests.size {
-      accounted_for(totals.contests[at], expected.contests[at]) == totals.ballots_cast
+      contest = latest.expected.contests[at]
+      accounted_for(totals.contests[at], contest)
+        == voters_among(sound_figures(latest), contest).sum(figures => figures.ballots_cast)
     })
 }
 
@@ -248,6 +254,10 @@ spec fn sound_among(precincts: [Id], latest: Tally) -> [Figures] {
   precincts.filter_map(precinct => {
     if latest.reports.get(precinct)?.verdict is some(:sound(figures)) { figures } else { none }
   })
+}
+
+spec fn voters_among(sound: [Figures], contest: Contest) -> [Figures] {
+  sound.filter(figures => takes_part(figures.precinct, contest))
 }
 
 // It goes item by item, since `stet test --coverage` doesn't take a list of borrows as identical

@@ -1,5 +1,7 @@
 import ./results { FileId }
-import ./samples { sample_election, sound_file, unsound_file }
+import ./samples {
+  mayor, sample_election, sound_file, unsound_file, ward_1, ward_file, wards_election,
+}
 
 test "a snapshot is written as JSON" {
   var latest = Tally(sample_election())
@@ -27,6 +29,16 @@ test "totals can be larger than any precinct's number" {
   }
 
   expect Snapshot.of(latest).ballots_cast == 8_589_934_590
+}
+
+test "every contest is listed, with the votes of the precincts that vote in it" {
+  var latest = Tally(wards_election())
+  file = ward_file("north", 1, 200, [mayor([110, 86, 3, 1]), ward_1([100, 90, 10, 0])])
+  _ = latest.receive("north", 1, file)
+  expect json.parse(json.encode(Snapshot.of(latest))).at("contests").json()
+    == `[{"name":"Mayor","votes":{"Ada":110,"Ben":86},"blank":3,"spoiled":1},`
+      + `{"name":"Ward 1","votes":{"Cy":100,"Di":90},"blank":10,"spoiled":0},`
+      + `{"name":"Ward 2","votes":{"Ed":0,"Flo":0},"blank":0,"spoiled":0}]`
 }
 
 type Place = p1 | p2 | p3
