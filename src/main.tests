@@ -117,6 +117,7 @@ fn Services.check_snapshot(self, sent: json.Doc) {
     }
   }
 
+  listed = sent.at("counted").entries().count() + sent.at("missing").entries().count()
   expect sent.at("ballots_cast").int() == ada + 6 * count
   expect sent.at("contests").item(0).at("votes").at("Ada").int() == ada
   expect sent.at("contests").item(0).at("votes").at("Ben").int() == 3 * count
@@ -125,6 +126,9 @@ fn Services.check_snapshot(self, sent: json.Doc) {
   for (at, blank, spoiled) in [(0, 2, 1), (1, 4, 0)] {
     expect sent.at("contests").item(at).at("blank").int() == blank * count
     expect sent.at("contests").item(at).at("spoiled").int() == spoiled * count
+    expect sent.at("contests").item(at).at("ballots_cast").int() == ada + 6 * count
+    expect sent.at("contests").item(at).at("precincts_expected").int() == listed
+    expect sent.at("contests").item(at).at("precincts_counted").int() == count
   }
 }
 
@@ -548,6 +552,28 @@ test "mending the ballot lifts a public quarantine that it caused" {
     )
     _ = start_worker()
     expect_public("p1@1 Ada=10")
+  })
+}
+
+test "a snapshot from before contests had their own counts is replaced once, with no download" {
+  with_services(() => {
+    upload = sound("p1", 1, 10)
+    Peers.add(upload)
+    write_file(upload.saved_as(), upload.file())
+    Peers.show(
+      `{"ballots_cast":16,"contests":[`
+        + `{"name":"Mayor","votes":{"Ada":10,"Ben":3},"blank":2,"spoiled":1},`
+        + `{"name":"Levy","votes":{"Yes":2,"No":10},"blank":4,"spoiled":0}],`
+        + `"counted":{"p1":1},"missing":{"p2":{"reason":"no results have arrived"},`
+        + `"p3":{"reason":"no results have arrived"}},"sha256":`
+        + json.object().put("p1", upload.hash()).finish()
+        + `}`
+    )
+    since = checkpoint()
+    _ = start_worker()
+    wait(1m)
+    expect Peers.snapshots.size == 2 and public_view() == "p1@1 Ada=10"
+    expect since.outgoing_calls("GET /elections/e1/results/").is_empty()
   })
 }
 

@@ -4,7 +4,17 @@ import ./election { Contest, Election, Id, takes_part }
 import ./results { Figures, Revision, blank_in, spoiled_in, votes_in }
 import ./tally { Tally }
 
-pub data ContestTotals { name: Text, votes: Map<Text, Int>, blank: Int, spoiled: Int }
+pub data ContestTotals {
+  name: Text,
+  votes: Map<Text, Int>,
+  blank: Int,
+  spoiled: Int,
+
+  // Earlier versions didn't publish these three.
+  ballots_cast: Int = 0,        // the ballots in counted precincts that had this contest
+  precincts_expected: Int = 0,  // the precincts that vote in it
+  precincts_counted: Int = 0,   // how many of those are counted
+}
 
 // Only a quarantined precinct has a revision. So one whose saved file is damaged is behind any
 // public snapshot that has its results, and can't take them away.
@@ -62,18 +72,19 @@ pub fn Snapshot.of(latest: Tally) -> Snapshot {
 
   Snapshot {
     ballots_cast: sound.sum(figures => Int(figures.ballots_cast)),
-    contests: latest.expected.contests.map(contest => add_up(contest, sound)),
+    contests: latest.expected.contests.map(contest => add_up(contest, latest.expected, sound)),
     counted,
     missing,
     sha256,
   }
 }
 
-fn add_up(contest: Contest, sound: [read Figures]) -> ContestTotals {
+fn add_up(contest: Contest, expected: Election, sound: [read Figures]) -> ContestTotals {
   proved require every figures in sound { results.is_sound_in(figures, contest) }
   claim are_totals(result, contest, voters_among(sound, contest))
-  claim accounted_for(result, contest)
-    == voters_among(sound, contest).sum(figures => figures.ballots_cast)
+  claim accounted_for(result, contest) == result.ballots_cast
+  claim result.precincts_expected == expected.precincts.count(one => takes_part(one, contest))
+  claim result.precincts_counted == voters_among(sound, contest).size
 
   voters = sound.filter(figures => contest.is_voted_in(figures.precinct))
   proof totals_add_up(contest, voters)
@@ -93,6 +104,9 @@ fn add_up(contest: Contest, sound: [read Figures]) -> ContestTotals {
     votes,
     blank: voters.sum(figures => Int(figures.contests[contest.name].blank)),
     spoiled: voters.sum(figures => Int(figures.contests[contest.name].spoiled)),
+    ballots_cast: voters.sum(figures => Int(figures.ballots_cast)),
+    precincts_expected: expected.precincts.count(precinct => contest.is_voted_in(precinct)),
+    precincts_counted: voters.size,
   }
 }
 
@@ -148,7 +162,8 @@ fn Snapshot.revision_of(self, precinct: Str) -> Int {
 pub spec fn is_snapshot_of(totals: Snapshot, latest: Tally) -> Bool {
   lists_each_precinct(totals, latest)
     and sums_sound_figures(totals, latest)
-    and accounts_for_each_ballot(totals, latest)
+    and accounts_for_each_ballot(totals, latest.expected)
+    and shows_progress(totals, latest.expected)
 }
 
 // Each precinct is listed as its latest revision deserves, and nothing else is listed.
@@ -178,13 +193,32 @@ spec fn sums_sound_figures(totals: Snapshot, latest: Tally) -> Bool {
 }
 
 // Each contest's own ballots add up, so the public never sees more votes than voters.
-spec fn accounts_for_each_ballot(totals: Snapshot, latest: Tally) -> Bool {
-  totals.contests.size == latest.expected.contests.size
+spec fn accounts_for_each_ballot(totals: Snapshot, expected: Election) -> Bool {
+  totals.contests.size == expected.contests.size
     and (every at in 0..totals.contests.size {
-      contest = latest.expected.contests[at]
-      accounted_for(totals.contests[at], contest)
-        == voters_among(sound_figures(latest), contest).sum(figures => figures.ballots_cast)
+      accounted_for(totals.contests[at], expected.contests[at]) == totals.contests[at].ballots_cast
     })
+}
+
+spec fn shows_progress(totals: Snapshot, expected: Election) -> Bool {
+  totals.contests.size == expected.contests.size
+    and (every at in 0..totals.contests.size {
+      is_progress(totals.contests[at], expected.contests[at], expected.precincts, totals.counted)
+    })
+}
+
+// A contest shows as fully counted just when every precinct that votes in it is counted.
+spec fn is_progress(
+  totals: ContestTotals,
+  contest: Contest,
+  precincts: [Id],
+  counted: Map<Text, Revision>,
+) -> Bool {
+  totals.precincts_expected == precincts.count(one => takes_part(one, contest))
+    and totals.precincts_counted
+      == precincts.count(one => takes_part(one, contest) and counted.has(one))
+    and (totals.precincts_counted == totals.precincts_expected)
+      == (every one in precincts { not takes_part(one, contest) or counted.has(one) })
 }
 
 pub spec fn may_replace(new: Snapshot, shown: Snapshot) -> Bool {
@@ -275,6 +309,7 @@ spec fn are_totals(totals: ContestTotals, contest: Contest, sound: [Figures]) ->
     and (every choice, _ in totals.votes { contest.choices.any(listed => listed == choice) })
     and totals.blank == sound.sum(figures => blank_in(figures, contest.name))
     and totals.spoiled == sound.sum(figures => spoiled_in(figures, contest.name))
+    and totals.ballots_cast == sound.sum(figures => figures.ballots_cast)
 }
 
 spec fn accounted_for(totals: ContestTotals, contest: Contest) -> Int {

@@ -9,8 +9,10 @@ test "a snapshot is written as JSON" {
   _ = latest.receive("p2", 1, unsound_file("p2", 1, ada: 5))
   expect json.encode(Snapshot.of(latest))
     == `{"ballots_cast":16,"contests":[`
-      + `{"name":"Mayor","votes":{"Ada":10,"Ben":3},"blank":2,"spoiled":1},`
-      + `{"name":"Levy","votes":{"Yes":2,"No":10},"blank":4,"spoiled":0}],`
+      + `{"name":"Mayor","votes":{"Ada":10,"Ben":3},"blank":2,"spoiled":1,`
+      + `"ballots_cast":16,"precincts_expected":3,"precincts_counted":1},`
+      + `{"name":"Levy","votes":{"Yes":2,"No":10},"blank":4,"spoiled":0,`
+      + `"ballots_cast":16,"precincts_expected":3,"precincts_counted":1}],`
       + `"counted":{"p1":2},"missing":{"p2":{"revision":1,`
       + `"reason":"Mayor: 8 votes + 2 blank + 1 spoiled = 11, but 12 ballots were cast; `
       + `Levy: 7 votes + 4 blank + 0 spoiled = 11, but 12 ballots were cast"},`
@@ -36,9 +38,12 @@ test "every contest is listed, with the votes of the precincts that vote in it" 
   file = ward_file("north", 1, 200, [mayor([110, 86, 3, 1]), ward_1([100, 90, 10, 0])])
   _ = latest.receive("north", 1, file)
   expect json.parse(json.encode(Snapshot.of(latest))).at("contests").json()
-    == `[{"name":"Mayor","votes":{"Ada":110,"Ben":86},"blank":3,"spoiled":1},`
-      + `{"name":"Ward 1","votes":{"Cy":100,"Di":90},"blank":10,"spoiled":0},`
-      + `{"name":"Ward 2","votes":{"Ed":0,"Flo":0},"blank":0,"spoiled":0}]`
+    == `[{"name":"Mayor","votes":{"Ada":110,"Ben":86},"blank":3,"spoiled":1,`
+      + `"ballots_cast":200,"precincts_expected":3,"precincts_counted":1},`
+      + `{"name":"Ward 1","votes":{"Cy":100,"Di":90},"blank":10,"spoiled":0,`
+      + `"ballots_cast":200,"precincts_expected":2,"precincts_counted":1},`
+      + `{"name":"Ward 2","votes":{"Ed":0,"Flo":0},"blank":0,"spoiled":0,`
+      + `"ballots_cast":0,"precincts_expected":2,"precincts_counted":0}]`
 }
 
 type Place = p1 | p2 | p3
@@ -77,12 +82,18 @@ test "each snapshot matches a plain model" (arrivals: List<Arrival>) {
         votes: Map.of_pairs([("Ada", ada), ("Ben", 3 * count)]),
         blank: 2 * count,
         spoiled: count,
+        ballots_cast: ada + 6 * count,
+        precincts_expected: 3,
+        precincts_counted: count,
       },
       ContestTotals {
         name: "Levy",
         votes: Map.of_pairs([("Yes", 2 * count), ("No", ada)]),
         blank: 4 * count,
         spoiled: 0,
+        ballots_cast: ada + 6 * count,
+        precincts_expected: 3,
+        precincts_counted: count,
       },
     ]
   }
