@@ -24,7 +24,12 @@ pub fn Contest.is_voted_in(self, precinct: Text) -> Bool {
 }
 
 // Some disks ignore case in file names, so precincts have to differ by more than that.
-pub data Election { id: Id, precincts: List<Id>, contests: List<Contest> }
+pub data Election {
+  id: Id,
+  precincts: List<Id>,
+  splits: Map<Text, List<Text>> = Map(),  // the parts of each split precinct
+  contests: List<Contest>,
+}
   where not precincts.is_empty(), "needs a precinct",
     not contests.is_empty(), "needs a contest",
     are_distinct(precincts.map(precinct => precinct.lower_ascii())), "lists a precinct twice",
@@ -36,6 +41,11 @@ pub Election is Json
 // their messages have to name the entry at fault.
 pub fn Election.find_mistake(self) -> LogLine? {
   known = Set.of<Text>(@precincts)
+  for precinct, parts in @splits {
+    if not known.has(precinct) { return "there's a split for {precinct}, an unknown precinct" }
+    if mistake_in_split(precinct, parts) is some(mistake) { return mistake }
+  }
+
   var voting = Set<Text>()
   for contest in @contests {
     district = contest.district else continue
@@ -50,6 +60,20 @@ pub fn Election.find_mistake(self) -> LogLine? {
 
   idle = try @precincts.first_where(precinct => not voting.has(precinct))
   "precinct {idle} votes in no contest"
+}
+
+fn mistake_in_split(precinct: Str, parts: [Text]) -> LogLine? {
+  var seen = Set<Text>()
+  for part in parts {
+    name = "{precinct}/{part}"
+    if not is_id(part) {
+      return "the part {name} must be named by 1 to 100 letters, digits, hyphens or underscores"
+    }
+
+    if not seen.add(part.lower_ascii()) { return "the part {name} is listed twice" }
+  }
+
+  if parts.size < 2 { "the split for {precinct} has fewer than two parts" } else { none }
 }
 
 fn is_id(text: Str) -> Bool {

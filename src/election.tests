@@ -28,7 +28,7 @@ test "nothing may be empty" {
   expect refusal("Ada", " ").contains("can't be blank")
 }
 
-// ## Districts
+// ## Districts and splits
 
 // The mistake in the county with wards, once `part` has been replaced.
 fn mistake(part: Str, replacement: Str) -> Text {
@@ -40,6 +40,24 @@ fn mistake(part: Str, replacement: Str) -> Text {
 }
 
 expect wards_election().find_mistake() is none
+
+test "a mistake in a split is named" {
+  (split, problem) = each(
+    (`"ridge": ["a", "b"]`, "there's a split for ridge, an unknown precinct"),
+    (`"south": []`, "the split for south has fewer than two parts"),
+    (`"south": ["a", "b"], "harbor": ["a"]`, "the split for harbor has fewer than two parts"),
+    (`"south": ["a", "b", "a"]`, "the part south/a is listed twice"),
+    (`"south": ["a", "b", "B"]`, "the part south/B is listed twice"),
+  )
+  expect mistake(`"south": ["a", "b"]`, split) == problem
+}
+
+test "a part is named as a precinct is" {
+  name = each("", "..", "c/d", "c.1", "é", "c".repeat(101))
+  refused = mistake(`"b"]`, `"b", "` + name + `"]`)
+  expect refused.contains("south/{name}") and refused.contains("must be named by 1 to 100")
+  expect mistake(`"b"]`, `"b", "` + each("C-1_", "north", "c".repeat(100)) + `"]`) == "accepted"
+}
 
 test "a mistake in a district is named, with its contest" {
   (list, problem) = each(

@@ -23,6 +23,7 @@ pub data Figures {
   precinct: Text,
   revision: Revision,
   ballots_cast: u32,
+  splits: Map<Text, u32> = Map(),  // the ballots cast in each part of a split precinct
   contests: Map<Text, ContestFigures>,
 }
 
@@ -60,8 +61,18 @@ pub spec fn is_sound_in(figures: Figures, contest: Contest) -> Bool {
     and ballots_in(figures, contest) == figures.ballots_cast
 }
 
+// A split precinct's file has all of its parts and no others, and they account for every ballot.
+// Any other file has no parts.
+spec fn has_sound_parts(figures: Figures, expected: Election) -> Bool {
+  parts = expected.splits.get(figures.precinct) else return figures.splits.is_empty()
+  (every part in parts { figures.splits.has(part) })
+    and figures.splits.size == parts.size
+    and figures.splits.entry_list().sum(part => part.value) == figures.ballots_cast
+}
+
 pub spec fn is_sound(figures: Figures, expected: Election) -> Bool {
-  (every contest in expected.contests { is_sound_in(figures, contest) })
+  has_sound_parts(figures, expected)
+    and (every contest in expected.contests { is_sound_in(figures, contest) })
     and figures.contests.size
       == expected.contests.count(contest => takes_part(figures.precinct, contest))
 }
@@ -100,6 +111,8 @@ pub fn judge(expected: Election, precinct: Str, revision: Revision, file: [u8]) 
 fn fault(figures: Figures, expected: Election) -> Text? {
   claim (result is none) == is_sound(figures, expected)
 
+  if fault_in_parts(figures, expected) is some(reason) { return reason }
+
   // The reason gives every contest that's at fault, so that one correction can mend them all.
   reasons = expected.contests.filter_map(contest => fault_in(figures, contest))
   if not reasons.is_empty() { return reasons.join("; ") }
@@ -108,6 +121,30 @@ fn fault(figures: Figures, expected: Election) -> Text? {
   if figures.contests.size != on_ballot { return "the file has a contest that isn't on the ballot" }
 
   none
+}
+
+fn fault_in_parts(figures: Figures, expected: Election) -> Text? {
+  claim (result is none) == has_sound_parts(figures, expected)
+
+  parts = expected.splits.get(figures.precinct) else {
+    if figures.splits.is_empty() { return none }
+    return "the file gives parts, but the precinct isn't split"
+  }
+
+  for part in parts {
+    if not figures.splits.has(part) {
+      return "the split's parts are incomplete: {figures.precinct}/{part} is left out"
+    }
+  }
+
+  if figures.splits.size != parts.size {
+    return "the file's parts include one that isn't in the split"
+  }
+
+  in_parts = figures.splits.entry_list().sum(part => Int(part.value))
+  if in_parts == figures.ballots_cast { return none }
+
+  "the split's parts add up to {in_parts}, but {figures.ballots_cast} ballots were cast"
 }
 
 fn fault_in(figures: Figures, contest: Contest) -> Text? {

@@ -66,11 +66,20 @@ test "a file that's cut short is unreadable" (position: u16) {
   expect verdict(file.bytes[..Int(position) % file.size]).starts_with("the file can't be read: ")
 }
 
-// ## Districts
+// ## Districts and splits
 
 // The verdict on a file of 80 ballots from harbor, which is in Ward 2.
-fn harbor_verdict(contests: [Text]) -> Text {
-  match judge(wards_election(), "harbor", 1, ward_file("harbor", 1, 80, contests)) {
+fn harbor_verdict(contests: [Text], splits: Str = "") -> Text {
+  ward_verdict("harbor", ward_file("harbor", 1, 80, contests, splits))
+}
+
+// The verdict on a file of 150 ballots from south, which is split.
+fn south_verdict(contests: [Text], splits: Str) -> Text {
+  ward_verdict("south", ward_file("south", 1, 150, contests, splits))
+}
+
+fn ward_verdict(precinct: Str, file: Str) -> Text {
+  match judge(wards_election(), precinct, 1, file) {
     :sound(_) => "sound"
     :unsound(reason) => reason
   }
@@ -88,4 +97,36 @@ test "a file has just the contests that its precinct votes in" {
   // This has as many contests as the election does.
   expect harbor_verdict([county, ward, ward.replace("Ward 2", "Ward 9")])
     == "the file has a contest that isn't on the ballot"
+}
+
+test "a split precinct's file has every part and no other, and they add up" {
+  contests = [mayor([70, 78, 2, 0]), ward_1([150, 0, 0, 0]), ward_2([150, 0, 0, 0])]
+  expect south_verdict(contests, `{"b": 60, "a": 90}`) == "sound"
+
+  (splits, reason) = each(
+    ("", "the split's parts are incomplete: south/a is left out"),
+    (`{"a": 150}`, "the split's parts are incomplete: south/b is left out"),
+    (`{"a": 90, "B": 60}`, "the split's parts are incomplete: south/b is left out"),
+    (`{"a": 90, "b": 60, "c": 0}`, "the file's parts include one that isn't in the split"),
+    (`{"a": 90, "b": 61}`, "the split's parts add up to 151, but 150 ballots were cast"),
+    (
+      `{"a": 4294967295, "b": 151}`,
+      "the split's parts add up to 4294967446, but 150 ballots were cast",
+    ),
+  )
+
+  // The reason is the same if the contests are at fault too.
+  expect south_verdict(contests[..each(3, 1)], splits) == reason
+}
+
+test "odd numbers can't make the parts add up" {
+  splits = each(`{"a": 151, "b": -1}`, `{"a": 89.5, "b": 60.5}`, `{"a": 1, "a": 90, "b": 60}`)
+  expect south_verdict([], splits).starts_with("the file can't be read: ")
+}
+
+test "an unsplit precinct's file gives no parts" {
+  contests = [mayor([30, 50, 0, 0]), ward_2([44, 36, 0, 0])]
+  expect harbor_verdict(contests, `{}`) == "sound"
+  expect harbor_verdict(contests, each(`{"a": 80}`, `{"a": 50, "b": 30}`, `{"a": 0}`))
+    == "the file gives parts, but the precinct isn't split"
 }

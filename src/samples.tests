@@ -45,6 +45,7 @@ pub const wards_file = """
   \{
     "id": "e1",
     "precincts": ["north", "south", "harbor"],
+    "splits": \{"south": ["a", "b"]},
     "contests": [
       \{"name": "Mayor", "choices": ["Ada", "Ben"]},
       \{"name": "Ward 1", "choices": ["Cy", "Di"], "precincts": ["north", "south"]},
@@ -71,10 +72,17 @@ fn contest_member(name: Str, first: Str, second: Str, row: Row) -> Text {
     """
 }
 
-pub fn ward_file(precinct: Str, revision: Int, cast: Int, contests: [Text]) -> Text {
+pub fn ward_file(
+  precinct: Str,
+  revision: Int,
+  cast: Int,
+  contests: [Text],
+  splits: Str = "",
+) -> Text {
+  parts = if splits.is_empty() { "" } else { `"splits": ` + splits + "," }
   """
     \{
-      "precinct": "{precinct}", "revision": {revision}, "ballots_cast": {cast},
+      "precinct": "{precinct}", "revision": {revision}, "ballots_cast": {cast}, {parts}
       "contests": \{{contests.join(", ")}}
     }
     """
