@@ -1,6 +1,6 @@
 // What the clerk expects: the county's precincts, and the contests on their ballots.
 import json { Json }
-import ./district { District }
+import ./district { Area, District }
 
 // An id goes into URLs and file names, so it only has characters that are safe in both.
 pub type Id = Text where is_id(it), "must be 1 to 100 letters, digits, hyphens or underscores"
@@ -18,9 +18,15 @@ pub Contest is Json {
 }
 
 pub fn Contest.is_voted_in(self, precinct: Text) -> Bool {
-  claim result == takes_part(precinct, self)
+  claim result == precinct_votes(precinct, self)
 
   if @district is some(district) { district.touches(precinct) } else { true }
+}
+
+pub fn Contest.is_voted_in_part(self, precinct: Text, part: Text) -> Bool {
+  claim result == part_votes(precinct, part, self)
+
+  if @district is some(district) { district.covers(precinct, part) } else { true }
 }
 
 // Some disks ignore case in file names, so precincts have to differ by more than that.
@@ -40,32 +46,43 @@ pub Election is Json
 // Finds the first mistake in who votes in what. These rules aren't in the type's `where`, since
 // their messages have to name the entry at fault.
 pub fn Election.find_mistake(self) -> LogLine? {
-  known = Set.of<Text>(@precincts)
+  var known = Set.of(@precincts.map(precinct => Area { precinct }))
   for precinct, parts in @splits {
-    if not known.has(precinct) { return "there's a split for {precinct}, an unknown precinct" }
+    if not known.has(Area { precinct }) {
+      return "there's a split for {precinct}, an unknown precinct"
+    }
+
     if mistake_in_split(precinct, parts) is some(mistake) { return mistake }
+    for part in parts { known.add(Area { precinct, part }) }
   }
 
-  var voting = Set<Text>()
+  var listed = Set<Area>()
   for contest in @contests {
     district = contest.district else continue
     if district.find_mistake(known) is some(mistake) {
       return "the contest {contest.name} {mistake}"
     }
 
-    voting.extend(district.entries)
+    listed.extend(district.entries)
   }
 
   if @contests.any(contest => contest.district is none) { return none }
 
-  idle = try @precincts.first_where(precinct => not voting.has(precinct))
-  "precinct {idle} votes in no contest"
+  for area in known {
+    // A split precinct is checked part by part.
+    if area.part is none and @splits.has(area.precinct) { continue }
+    if not listed.has(area) and not listed.has(Area { precinct: area.precinct }) {
+      return "the precinct or part {area.name()} votes in no contest"
+    }
+  }
+
+  none
 }
 
 fn mistake_in_split(precinct: Str, parts: [Text]) -> LogLine? {
   var seen = Set<Text>()
   for part in parts {
-    name = "{precinct}/{part}"
+    name = Area { precinct, part }.name()
     if not is_id(part) {
       return "the part {name} must be named by 1 to 100 letters, digits, hyphens or underscores"
     }
@@ -85,6 +102,13 @@ fn are_distinct(names: [Text]) -> Bool { Set.of(names).size == names.size }
 
 // ## Terms for the claims
 
-pub spec fn takes_part(precinct: Text, contest: Contest) -> Bool {
-  if contest.district is some(district) { district.entries.has(precinct) } else { true }
+// The precinct votes in the contest, wholly or partly.
+pub spec fn precinct_votes(precinct: Text, contest: Contest) -> Bool {
+  district = contest.district else return true
+  district.entries.any(entry => entry.precinct == precinct)
+}
+
+pub spec fn part_votes(precinct: Text, part: Text, contest: Contest) -> Bool {
+  district = contest.district else return true
+  district.entries.has(Area { precinct }) or district.entries.has(Area { precinct, part })
 }

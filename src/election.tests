@@ -62,23 +62,36 @@ test "a part is named as a precinct is" {
 test "a mistake in a district is named, with its contest" {
   (list, problem) = each(
     (`[]`, "has an empty list of precincts"),
-    (`["south", "ridge"]`, "lists ridge, which isn't a known precinct"),
-    (`["Harbor"]`, "lists Harbor, which isn't a known precinct"),
     (`["harbor", "south", "harbor"]`, "lists harbor twice"),
+    (`["south/b", "harbor", "south/b"]`, "lists south/b twice"),
+    (`["south/b", "south"]`, "lists both south and its part south/b"),
+    (`["south", "harbor", "south/a"]`, "lists both south and its part south/a"),
   )
-  expect mistake(`["south", "harbor"]`, list) == `the contest "Ward 2" ` + problem
+  expect mistake(`["south/b", "harbor"]`, list) == `the contest "Ward 2" ` + problem
 }
+
+test "a district lists only the election's precincts and parts" {
+  entry = each("ridge", "Harbor", "ridge/a", "north/a", "south/c", "south/A", "south/", "south/a/b")
+  expect mistake("south/b", entry)
+    == "the contest \"Ward 2\" lists {entry}, which isn't a known precinct or part"
+}
+
+expect mistake(`"south/b"`, each(`"south"`, `"south/b", "south/a"`)) == "accepted"
 
 test "a null list doesn't make a contest countywide" {
-  expect mistake(`["south", "harbor"]`, "null").contains("contests[2].precincts")
+  expect mistake(`["south/b", "harbor"]`, "null").contains("contests[2].precincts")
 }
 
-test "each precinct has to vote in some contest" {
+test "each precinct and part has to vote in some contest" {
   expect mistake(`"harbor"],`, `"harbor", "ridge"],`) == "accepted"
 
+  (list, idle) = each(
+    (`["south/b", "harbor"]`, none),
+    (`["south", "harbor"]`, none),
+    (`["south/b"]`, some("the precinct or part harbor votes in no contest")),
+    (`["south/a", "harbor"]`, some("the precinct or part south/b votes in no contest")),
+  )
   local = wards_file.replace(`"Ben"]`, `"Ben"], "precincts": ["north"]`)
-  expect json.decode<Election>(local).find_mistake() is none
-
-  changed = json.decode<Election>(local.replace(`["south", "harbor"]`, `["south"]`))
-  expect changed.find_mistake()?.unquoted() == "precinct harbor votes in no contest"
+  changed = json.decode<Election>(local.replace(`["south/b", "harbor"]`, list))
+  expect changed.find_mistake()?.unquoted() == idle
 }

@@ -2,7 +2,7 @@
 import codec
 import json { Json }
 import sha256
-import ./election { Contest, Election, takes_part }
+import ./election { Contest, Election, part_votes, precinct_votes }
 
 // A precinct numbers its files from 1, and each correction has a higher number.
 pub type Revision = Int where it >= 1
@@ -29,6 +29,17 @@ pub data Figures {
 
 pub Figures is Json
 
+// How many of the precinct's ballots had this contest, if it votes in it.
+pub fn Figures.ballots_with(self, contest: Contest) -> Int {
+  claim result == cast_in(self, contest)
+
+  if @splits.is_empty() { return @ballots_cast }
+
+  @splits.entry_list().sum(part => {
+    if contest.is_voted_in_part(@precinct, part.key) { Int(part.value) } else { 0 }
+  })
+}
+
 pub type Verdict = sound(Figures) | unsound(reason: Text)
 
 // The next four give the numbers in a file for claims, where one that's absent counts as 0.
@@ -50,15 +61,24 @@ pub spec fn ballots_in(figures: Figures, contest: Contest) -> Int {
     + spoiled_in(figures, contest.name)
 }
 
+// The ballots cast in the parts that vote in the contest, or in the precinct if it's unsplit.
+pub spec fn cast_in(figures: Figures, contest: Contest) -> Int {
+  if figures.splits.is_empty() { return figures.ballots_cast }
+
+  figures.splits.entry_list().sum(part => {
+    if part_votes(figures.precinct, part.key, contest) { Int(part.value) } else { 0 }
+  })
+}
+
 // If its precinct votes in the contest, the file has all of the choices and no others, and accounts
-// for every ballot. Otherwise it doesn't have the contest.
+// for every ballot that had it. Otherwise it doesn't have the contest.
 pub spec fn is_sound_in(figures: Figures, contest: Contest) -> Bool {
-  if not takes_part(figures.precinct, contest) { return not figures.contests.has(contest.name) }
+  if not precinct_votes(figures.precinct, contest) { return not figures.contests.has(contest.name) }
 
   figures.contests.get(contest.name) is some(found)
     and (every choice in contest.choices { found.votes.has(choice) })
     and found.votes.size == contest.choices.size
-    and ballots_in(figures, contest) == figures.ballots_cast
+    and ballots_in(figures, contest) == cast_in(figures, contest)
 }
 
 // A split precinct's file has all of its parts and no others, and they account for every ballot.
@@ -74,7 +94,7 @@ pub spec fn is_sound(figures: Figures, expected: Election) -> Bool {
   has_sound_parts(figures, expected)
     and (every contest in expected.contests { is_sound_in(figures, contest) })
     and figures.contests.size
-      == expected.contests.count(contest => takes_part(figures.precinct, contest))
+      == expected.contests.count(contest => precinct_votes(figures.precinct, contest))
 }
 
 // Judges the file that the collection service gave as this revision of this precinct.
@@ -166,8 +186,9 @@ fn fault_in(figures: Figures, contest: Contest) -> Text? {
   }
 
   accounted_for = votes + found.blank + found.spoiled
-  if accounted_for == figures.ballots_cast { return none }
+  cast = figures.ballots_with(contest)
+  if accounted_for == cast { return none }
 
   "{contest.name}: {votes} votes + {found.blank} blank + {found.spoiled} spoiled = {accounted_for}"
-    + ", but {figures.ballots_cast} ballots were cast"
+    + ", but {cast} ballots were cast"
 }

@@ -100,7 +100,7 @@ test "a file has just the contests that its precinct votes in" {
 }
 
 test "a split precinct's file has every part and no other, and they add up" {
-  contests = [mayor([70, 78, 2, 0]), ward_1([150, 0, 0, 0]), ward_2([150, 0, 0, 0])]
+  contests = [mayor([70, 78, 2, 0]), ward_1([40, 45, 4, 1]), ward_2([35, 20, 5, 0])]
   expect south_verdict(contests, `{"b": 60, "a": 90}`) == "sound"
 
   (splits, reason) = each(
@@ -129,4 +129,17 @@ test "an unsplit precinct's file gives no parts" {
   expect harbor_verdict(contests, `{}`) == "sound"
   expect harbor_verdict(contests, each(`{"a": 80}`, `{"a": 50, "b": 30}`, `{"a": 0}`))
     == "the file gives parts, but the precinct isn't split"
+}
+
+test "a contest has to add up to the ballots cast in the parts that vote in it" {
+  contests = [mayor([70, 78, 2, 0]), ward_1([40, 45, 4, 1]), ward_2([35, 20, 5, 0])]
+  expect south_verdict(contests, `{"a": 60, "b": 90}`)
+    == "Ward 1: 85 votes + 4 blank + 1 spoiled = 90, but 60 ballots were cast; "
+      + "Ward 2: 55 votes + 5 blank + 0 spoiled = 60, but 90 ballots were cast"
+}
+
+test "a contest can't be left out because its parts cast no ballots" {
+  contests = [mayor([70, 78, 2, 0]), ward_1([150, 0, 0, 0]), ward_2([0, 0, 0, 0])]
+  expect south_verdict(contests, `{"a": 150, "b": 0}`) == "sound"
+  expect south_verdict(contests[..2], `{"a": 150, "b": 0}`) == "Ward 2: the contest is left out"
 }

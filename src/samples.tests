@@ -48,8 +48,8 @@ pub const wards_file = """
     "splits": \{"south": ["a", "b"]},
     "contests": [
       \{"name": "Mayor", "choices": ["Ada", "Ben"]},
-      \{"name": "Ward 1", "choices": ["Cy", "Di"], "precincts": ["north", "south"]},
-      \{"name": "Ward 2", "choices": ["Ed", "Flo"], "precincts": ["south", "harbor"]}
+      \{"name": "Ward 1", "choices": ["Cy", "Di"], "precincts": ["north", "south/a"]},
+      \{"name": "Ward 2", "choices": ["Ed", "Flo"], "precincts": ["south/b", "harbor"]}
     ]
   }
   """

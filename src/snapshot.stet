@@ -1,7 +1,7 @@
 // The county's totals at one instant, as they're published.
 import json { Json }
-import ./election { Contest, Election, Id, takes_part }
-import ./results { Figures, Revision, blank_in, spoiled_in, votes_in }
+import ./election { Contest, Election, Id, precinct_votes }
+import ./results { Figures, Revision, blank_in, cast_in, spoiled_in, votes_in }
 import ./tally { Tally }
 
 pub data ContestTotals {
@@ -12,7 +12,7 @@ pub data ContestTotals {
 
   // Earlier versions didn't publish these three.
   ballots_cast: Int = 0,        // the ballots in counted precincts that had this contest
-  precincts_expected: Int = 0,  // the precincts that vote in it
+  precincts_expected: Int = 0,  // the precincts that vote in it, wholly or partly
   precincts_counted: Int = 0,   // how many of those are counted
 }
 
@@ -83,7 +83,7 @@ fn add_up(contest: Contest, expected: Election, sound: [read Figures]) -> Contes
   proved require every figures in sound { results.is_sound_in(figures, contest) }
   claim are_totals(result, contest, voters_among(sound, contest))
   claim accounted_for(result, contest) == result.ballots_cast
-  claim result.precincts_expected == expected.precincts.count(one => takes_part(one, contest))
+  claim result.precincts_expected == expected.precincts.count(one => precinct_votes(one, contest))
   claim result.precincts_counted == voters_among(sound, contest).size
 
   voters = sound.filter(figures => contest.is_voted_in(figures.precinct))
@@ -104,7 +104,7 @@ fn add_up(contest: Contest, expected: Election, sound: [read Figures]) -> Contes
     votes,
     blank: voters.sum(figures => Int(figures.contests[contest.name].blank)),
     spoiled: voters.sum(figures => Int(figures.contests[contest.name].spoiled)),
-    ballots_cast: voters.sum(figures => Int(figures.ballots_cast)),
+    ballots_cast: voters.sum(figures => figures.ballots_with(contest)),
     precincts_expected: expected.precincts.count(precinct => contest.is_voted_in(precinct)),
     precincts_counted: voters.size,
   }
@@ -214,11 +214,11 @@ spec fn is_progress(
   precincts: [Id],
   counted: Map<Text, Revision>,
 ) -> Bool {
-  totals.precincts_expected == precincts.count(one => takes_part(one, contest))
+  totals.precincts_expected == precincts.count(one => precinct_votes(one, contest))
     and totals.precincts_counted
-      == precincts.count(one => takes_part(one, contest) and counted.has(one))
+      == precincts.count(one => precinct_votes(one, contest) and counted.has(one))
     and (totals.precincts_counted == totals.precincts_expected)
-      == (every one in precincts { not takes_part(one, contest) or counted.has(one) })
+      == (every one in precincts { not precinct_votes(one, contest) or counted.has(one) })
 }
 
 pub spec fn may_replace(new: Snapshot, shown: Snapshot) -> Bool {
@@ -291,7 +291,7 @@ spec fn sound_among(precincts: [Id], latest: Tally) -> [Figures] {
 }
 
 spec fn voters_among(sound: [Figures], contest: Contest) -> [Figures] {
-  sound.filter(figures => takes_part(figures.precinct, contest))
+  sound.filter(figures => precinct_votes(figures.precinct, contest))
 }
 
 // It goes item by item, since `stet test --coverage` doesn't take a list of borrows as identical
@@ -309,7 +309,7 @@ spec fn are_totals(totals: ContestTotals, contest: Contest, sound: [Figures]) ->
     and (every choice, _ in totals.votes { contest.choices.any(listed => listed == choice) })
     and totals.blank == sound.sum(figures => blank_in(figures, contest.name))
     and totals.spoiled == sound.sum(figures => spoiled_in(figures, contest.name))
-    and totals.ballots_cast == sound.sum(figures => figures.ballots_cast)
+    and totals.ballots_cast == sound.sum(figures => cast_in(figures, contest))
 }
 
 spec fn accounted_for(totals: ContestTotals, contest: Contest) -> Int {
@@ -318,11 +318,14 @@ spec fn accounted_for(totals: ContestTotals, contest: Contest) -> Int {
 
 // If each precinct's ballots add up, so do the county's.
 proof fn totals_add_up(contest: Contest, sound: [Figures]) {
-  require every figures in sound { results.ballots_in(figures, contest) == figures.ballots_cast }
+  require every figures in sound {
+    results.ballots_in(figures, contest) == cast_in(figures, contest)
+  }
+
   claim contest.choices.sum(choice => sound.sum(figures => votes_in(figures, contest.name, choice)))
       + sound.sum(figures => blank_in(figures, contest.name))
       + sound.sum(figures => spoiled_in(figures, contest.name))
-    == sound.sum(figures => figures.ballots_cast)
+    == sound.sum(figures => cast_in(figures, contest))
 
   if sound.size > 0 { totals_add_up(contest, sound[..sound.size - 1]) }
 }
