@@ -7,25 +7,31 @@ import server/scenarios {
   peer_address, read_file, run_command, set_disk_fault, set_peer, set_peer_behavior, start_command,
   wait, write_file,
 }
-import ./samples { election_file, sound_file, unsound_file }
+import ./samples {
+  election_file, mayor, sound_file, unsound_file, ward_1, ward_2, ward_file, wards_file,
+}
 
 with scenarios
 
 // ## The fake services
 
 const precincts: List<Text> = ["p1", "p2", "p3"]
+const ward_precincts: List<Text> = ["north", "south", "harbor"]
 
 data Upload {
   precinct: Text,
   revision: Int,
-  ada: Int,
-  is_sound: Bool,
+  ada: Int = 0,
+  is_sound: Bool = true,
+  text: Text? = none,                // the whole file, in place of those two
   delay_ms: Int = 0,                 // how long its download takes
   mishaps: List<FakeResponse> = [],  // what its next downloads get in place of the file
 }
 
 fn Upload.file(self) -> Text {
-  if @is_sound {
+  if @text is some(text) {
+    text
+  } else if @is_sound {
     sound_file(@precinct, @revision, @ada)
   } else {
     unsound_file(@precinct, @revision, @ada)
@@ -40,6 +46,7 @@ shared type Services {
   uploads: List<Upload> = [],
   withdrawn: List<Upload> = [],  // files that were replaced under the same revision
   lists_newest_first: Bool = false,
+  has_wards: Bool = false,     // it serves the county in `wards_file`
   snapshots: List<Text> = [],  // all that the public has been shown, in order
 }
 
@@ -87,7 +94,7 @@ fn Services.accept(edit self, sequence: Str, body: Text) -> FakeResponse {
 
   if @snapshots.last() is some(previous) {
     expect body != previous
-    for name in precincts {
+    for name in precincts + ward_precincts {
       expect revision_in(body, name) >= revision_in(previous, name)
     }
   }
@@ -99,6 +106,8 @@ fn Services.accept(edit self, sequence: Str, body: Text) -> FakeResponse {
 // Every snapshot in every test has to be just what the revisions that it names add up to. A
 // revision stands for the first file that had its number.
 fn Services.check_snapshot(self, sent: json.Doc) {
+  if @has_wards { return @check_ward_snapshot(sent) }
+
   files = @withdrawn + @uploads
   var ada = 0, count = 0
   for name in precincts {
@@ -132,6 +141,30 @@ fn Services.check_snapshot(self, sent: json.Doc) {
   }
 }
 
+// Each contest has to be just what the counted files that have it add up to.
+fn Services.check_ward_snapshot(self, sent: json.Doc) {
+  files = @uploads
+    .filter(one => sent.at("counted").at(one.precinct).as_int() == one.revision)
+    .map(one => json.parse(one.file()))
+  expect files.size == sent.at("counted").entries().count()
+  expect sent.at("ballots_cast").int() == files.sum(file => file.at("ballots_cast").int())
+
+  for contest in sent.at("contests").items() {
+    name = contest.at("name").text()
+    rows = files.filter_map(file => file.at("contests").get(name).map(found => row_in(found)))
+    row = row_in(contest)
+    for at in 0..4 { expect row[at] == rows.sum(one => one[at]) }
+    expect contest.at("ballots_cast").int() == row.sum()
+    expect contest.at("precincts_counted").int() == rows.size
+  }
+}
+
+// A contest's first choice, second choice, blank and spoiled ballots.
+fn row_in(contest: json.Node) -> List<Int> {
+  votes = contest.at("votes").entries().map(choice => choice.value.int())
+  votes + [contest.at("blank").int(), contest.at("spoiled").int()]
+}
+
 fn revision_in(body: Str, name: Str) -> Int {
   sent = json.parse(body) catch e { panic("a snapshot is JSON") }
   sent.at("counted").at(name).as_int()
@@ -142,6 +175,8 @@ fn revision_in(body: Str, name: Str) -> Int {
 fn Services.add(edit self, take upload: Upload) { @uploads.push(upload) }
 
 fn Services.reverse_listing(edit self) { @lists_newest_first = true }
+
+fn Services.use_wards(edit self) { @has_wards = true }
 
 // Stands in for an earlier run that published this.
 fn Services.show(edit self, take snapshot: Text) { @snapshots.push(snapshot) }
@@ -776,6 +811,196 @@ test "a saved file that can't be read holds up no other, and is fetched again" {
   })
 }
 
+// ## Districts and splits
+
+fn with_wards(scene: fn()) {
+  with_services(() => {
+    Peers.use_wards()
+    write_file("election.json", wards_file)
+    scene()
+  })
+}
+
+fn north() -> Upload {
+  text = ward_file("north", 1, 200, [mayor([110, 86, 3, 1]), ward_1([100, 90, 10, 0])])
+  Upload { precinct: "north", revision: 1, text }
+}
+
+// It's sound with 90 ballots in part a, and 60 in part b.
+fn south(revision: Int, a: Int, b: Int) -> Upload {
+  contests = [mayor([70, 78, 2, 0]), ward_1([40, 45, 4, 1]), ward_2([35, 20, 5, 0])]
+  splits = json.object().put("a", a).put("b", b).finish()
+  Upload { precinct: "south", revision, text: ward_file("south", revision, 150, contests, splits) }
+}
+
+// It has Ward 1, though the election file puts harbor in Ward 2.
+fn harbor() -> Upload {
+  text = ward_file("harbor", 1, 80, [mayor([30, 50, 0, 0]), ward_1([44, 36, 0, 0])])
+  Upload { precinct: "harbor", revision: 1, text }
+}
+
+// The county's ballots, and a line for each contest.
+fn totals_in(body: Str) -> List<Text> {
+  sent = json.parse(body)
+  var lines: List<Text> = ["{sent.at("ballots_cast").int()} ballots"]
+  for contest in sent.at("contests").items() {
+    lines.push(
+      "{contest.at("name").text()} {row_in(contest)}, {contest.at("ballots_cast").int()} ballots, "
+        + "{contest.at("precincts_counted").int()} of {contest.at("precincts_expected").int()}"
+    )
+  }
+
+  lines
+}
+
+// Waits until this file is public, with this reason if it's quarantined.
+fn expect_totals(upload: Upload, reason: Str?, totals: [Str], limit: Duration = 15s) {
+  expect becomes_true(limit, () => {
+    Peers.snapshots.last() is some(body)
+      and revision_in(body, upload.precinct) == upload.revision
+      and (totals_in(body) catch e { panic("{e}") }).join("\n") == totals.join("\n")
+  })
+
+  sent = json.parse(Peers.snapshots[Peers.snapshots.size - 1]) catch e { panic("{e}") }
+  expect sent.at("missing").at(upload.precinct).at("reason").as_text() == reason
+}
+
+const north_only: [Str] = [
+  "200 ballots",
+  "Mayor [110, 86, 3, 1], 200 ballots, 1 of 3",
+  "Ward 1 [100, 90, 10, 0], 200 ballots, 1 of 2",
+  "Ward 2 [0, 0, 0, 0], 0 ballots, 0 of 2",
+]
+
+const north_and_south: [Str] = [
+  "350 ballots",
+  "Mayor [180, 164, 5, 1], 350 ballots, 2 of 3",
+  "Ward 1 [140, 135, 14, 1], 290 ballots, 2 of 2",
+  "Ward 2 [35, 20, 5, 0], 60 ballots, 1 of 2",
+]
+
+test "a night with wards: a split precinct, its corrections, and a district that's mended" {
+  with_wards(() => {
+    first = start_worker()
+    for upload in [north(), south(1, 90, 60)] { Peers.add(upload) }
+    expect_totals(south(1, 90, 60), none, north_and_south)
+
+    Peers.add(south(2, 60, 90))
+    swapped = "Ward 1: 85 votes + 4 blank + 1 spoiled = 90, but 60 ballots were cast; "
+      + "Ward 2: 55 votes + 5 blank + 0 spoiled = 60, but 90 ballots were cast"
+    expect_totals(south(2, 60, 90), swapped, north_only)
+
+    Peers.add(south(3, 90, 61))
+    too_many = "the split's parts add up to 151, but 150 ballots were cast"
+    expect_totals(south(3, 90, 61), too_many, north_only)
+
+    Peers.add(south(4, 90, 60))
+    expect_totals(south(4, 90, 60), none, north_and_south)
+
+    Peers.add(harbor())
+    misplaced = "Ward 1: the precinct doesn't vote in this contest; Ward 2: the contest is left out"
+    expect_totals(harbor(), misplaced, north_and_south)
+    stop(first)
+
+    mended = wards_file
+      .replace(`"south/a"`, `"south/a", "harbor"`)
+      .replace(`"south/b", "harbor"`, `"south/b"`)
+    write_file("election.json", mended)
+    restarted = checkpoint()
+    second = start_worker()
+    expect_totals(harbor(), none, [
+      "430 ballots",
+      "Mayor [210, 214, 5, 1], 430 ballots, 3 of 3",
+      "Ward 1 [184, 171, 14, 1], 370 ballots, 3 of 3",
+      "Ward 2 [35, 20, 5, 0], 60 ballots, 1 of 1",
+    ])
+    wait(15s)
+    stop(second)
+    expect restarted.outgoing_calls("GET /elections/e1/results/").is_empty()
+
+    moved =
+      mended.replace(`"north", "south/a"`, `"south/a"`).replace(`"south/b"`, `"south/b", "north"`)
+    write_file("election.json", moved)
+    since = checkpoint()
+    third = start_worker()
+    wait(1m)
+    expect since.outgoing_calls("PUT").is_empty()
+    expect third.stderr().contains("north is counted in public, but doesn't fit this election file")
+  })
+}
+
+// Each is a valid election file that south's sound file doesn't fit.
+fn wrong_splits() -> List<Text> {
+  [
+    wards_file.replace(`["a", "b"]`, `["a", "b", "c"]`),
+    wards_file.replace("south/a", "south"),
+    wards_file.replace(`"splits": {"south": ["a", "b"]},`, "").replace("/a", "").replace("/b", ""),
+  ]
+}
+
+test "mending a split lifts the quarantine that it caused, with no new download" {
+  slip = each(wrong_splits())
+  with_wards(() => {
+    for upload in [north(), south(1, 90, 60)] { Peers.add(upload) }
+    write_file("election.json", slip)
+    first = start_worker()
+    expect logs(first, 5s, "south revision 1 is quarantined")
+    stop(first)
+
+    write_file("election.json", wards_file)
+    since = checkpoint()
+    _ = start_worker()
+    expect_totals(south(1, 90, 60), none, north_and_south)
+    wait(15s)
+    expect since.outgoing_calls("GET /elections/e1/results/").is_empty()
+  })
+}
+
+test "a restart with a mistake in a split takes no counted precinct from the public" {
+  slip = each(wrong_splits())
+  with_wards(() => {
+    for upload in [north(), south(1, 90, 60)] { Peers.add(upload) }
+    first = start_worker()
+    expect_totals(south(1, 90, 60), none, north_and_south)
+    stop(first)
+
+    write_file("election.json", slip)
+    since = checkpoint()
+    second = start_worker()
+    wait(1m)
+    expect since.outgoing_calls("PUT").is_empty()
+    expect second.stderr().contains("south is counted in public, but doesn't fit")
+  })
+}
+
+test "it makes no call if a district or a split has a mistake, and names it" {
+  library = wards_file.replace("Ward 1", "Library")
+  local = wards_file.replace(`{"name": "Mayor", "choices": ["Ada", "Ben"]},`, "")
+  (file, message) = each(
+    (
+      wards_file.replace(`"south/b", "harbor"`, `"south/b", "harbor", "south/c"`),
+      `the contest "Ward 2" lists south/c, which isn't a known precinct or part`,
+    ),
+    (
+      library.replace(`"south/a"`, `"south/a", "south"`),
+      "the contest Library lists both south and its part south/a",
+    ),
+    (
+      wards_file.replace(`["a", "b"]`, `["a", "b"], "harbor": ["a"]`),
+      "the split for harbor has fewer than two parts",
+    ),
+    (local.replace(`"south/b", `, ""), "the precinct or part south/b votes in no contest"),
+  )
+  with_wards(() => {
+    write_file("election.json", file)
+    since = checkpoint()
+    run = run_command("election.json state")
+    expect run.exit_code == 2 and run.stdout == ""
+    expect run.stderr == "precincts: in the election file, {message}\n"
+    expect since.outgoing_calls("GET").is_empty() and since.outgoing_calls("PUT").is_empty()
+  })
+}
+
 // ## Any failure at any point
 // The fake publishing service checks the rules on each snapshot that it's sent.
 
@@ -803,6 +1028,23 @@ test "whatever fails, no snapshot breaks a rule, and a later run finishes the wo
 
     _ = start_worker()
     expect_public("p1@2 p2@2! Ada=20", 1m)
+  })
+}
+
+test "whatever fails, each ward adds up in every snapshot, and a later run finishes the work" {
+  with_wards(() => {
+    simulate(() => {
+      worker = start_worker("--interval 1s")
+      for upload in [north(), Upload { ..south(1, 90, 60), delay_ms: 1500 }] { Peers.add(upload) }
+      wait(500ms)
+      for upload in [south(2, 60, 90), harbor()] { Peers.add(upload) }
+      wait(2s)
+      stop(worker)
+    })
+
+    Peers.add(south(3, 90, 60))
+    _ = start_worker()
+    expect_totals(south(3, 90, 60), none, north_and_south, 1m)
   })
 }
 
