@@ -95,3 +95,45 @@ test "each precinct and part has to vote in some contest" {
   changed = json.decode<Election>(local.replace(`["south/b", "harbor"]`, list))
   expect changed.find_mistake()?.unquoted() == idle
 }
+
+table Entry | written: Str {
+  north     | "north"
+  north_a   | "north/a"
+  south     | "south"
+  south_a   | "south/a"
+  south_b   | "south/b"
+  ridge     | "ridge"
+}
+
+type Entries = List<Entry> where it.size <= 3
+
+// The model has the ticket's words, for a county of north and south, where south is split.
+test "districts are refused just when a plain model refuses them" (
+  first: Entries,
+  second: Entries?,
+) {
+  lists = [some(first), second].filter_map(list => list)
+  is_valid = lists.all(list => {
+    not list.is_empty()
+      and list.all(entry => entry is not :north_a | :ridge and list.count(one => one == entry) == 1)
+      and not (list.has(:south) and (list.has(:south_a) or list.has(:south_b)))
+  })
+
+  listed = lists.flat_map(list => list)
+  all_vote = second is none
+    or (listed.has(:north)
+      and (listed.has(:south) or (listed.has(:south_a) and listed.has(:south_b))))
+
+  file = `{"id":"e1","precincts":["north","south"],"splits":{"south":["a","b"]},"contests":[`
+    + contest_with("First", first)
+    + ","
+    + contest_with("Second", second)
+    + "]}"
+  expect (json.decode_strict<Election>(file).find_mistake() is none) == (is_valid and all_vote)
+}
+
+fn contest_with(name: Str, entries: Entries?) -> Text {
+  contest = json.object().put("name", name).raw_list("choices", [`"Yes"`])
+  list = entries else return contest.finish()
+  contest.raw_list("precincts", list.map(entry => json.quote(entry.written))).finish()
+}

@@ -113,3 +113,86 @@ test "a worker's snapshot can always replace its earlier ones" (arrivals: List<A
     for shown in earlier { expect current.find_setback(shown) is none }
   }
 }
+
+// ## Districts and splits
+
+// The smallest places in the county with wards, each with its precinct.
+table Unit | precinct: Str | entry: Str {
+  north    | "north"       | "north"
+  south_a  | "south"       | "south/a"
+  south_b  | "south"       | "south/b"
+  harbor   | "harbor"      | "harbor"
+}
+
+// A file from this place's precinct, with these ballots in each place.
+data WardArrival { from: Unit, cast: [u8; 4], slip: Slip? }
+type Slip = extra_vote | extra_ballot | wrong_contests
+
+fn WardArrival.cast_among(self, units: [Unit]) -> Int {
+  units.sum(unit => if unit.precinct == @from.precinct { Int(@cast[Int(unit)]) } else { 0 })
+}
+
+// In Ward 1, Cy gets a third of the ballots, Di gets a quarter and the rest are blank.
+fn WardArrival.ward_row(self, district: [Unit]) -> samples.Row {
+  cast = @cast_among(district)
+  [cast / 3, cast / 4, cast - cast / 3 - cast / 4, 0]
+}
+
+fn WardArrival.file(self, revision: Int, district: [Unit]) -> Text {
+  cast = @cast_among(Unit.all) + if @slip == :extra_ballot { 1 } else { 0 }
+  votes = @cast_among(Unit.all) + if @slip == :extra_vote { 1 } else { 0 }
+  var contests: List<Text> = [mayor([votes, 0, 0, 0])]
+  if district.any(unit => unit.precinct == @from.precinct) != (@slip == :wrong_contests) {
+    contests.push(ward_1(@ward_row(district)))
+  }
+
+  parts = json.object().put("a", @cast[1]).put("b", @cast[2]).finish()
+  ward_file(
+    @from.precinct,
+    revision,
+    cast,
+    contests,
+    if @from.precinct == "south" { parts } else { "" },
+  )
+}
+
+// The model keeps each precinct's last file, and works from the places that are in the district.
+test "any district's totals match a plain model" (
+  drawn: [Bool; 4],
+  is_south_whole: Bool,
+  arrivals: List<WardArrival>,
+) {
+  district = Unit.all.filter(unit => drawn[Int(unit)])
+  if district.is_empty() { return }
+
+  var list = district.map(unit => json.quote(unit.entry)).join(", ")
+  if is_south_whole { list = list.replace(`"south/a", "south/b"`, `"south"`) }
+  var county = json.decode<Election>(samples.wards_file.replace(`"north", "south/a"`, list))
+  county.contests.truncate(2)
+  expect county.find_mistake() is none
+
+  var latest = Tally(county), last = Map<Text, WardArrival>()
+  voting = Set.of(district.map(unit => unit.precinct))
+  for at, arrival in arrivals {
+    _ = latest.receive(arrival.from.precinct, at + 1, arrival.file(at + 1, district))
+    last[arrival.from.precinct] = arrival
+
+    sound = last.values().filter(one => one.slip is none)
+    actual = Snapshot.of(latest)
+    expect Set.of(actual.counted.keys()) == Set.of(sound.map(one => copy one.from.precinct))
+    expect actual.ballots_cast == sound.sum(one => one.cast_among(Unit.all))
+    expect actual.contests[0].ballots_cast == actual.ballots_cast
+    expect actual.contests[1] == ContestTotals {
+      name: "Ward 1",
+      votes: Map.of_pairs([
+        ("Cy", sound.sum(one => one.ward_row(district)[0])),
+        ("Di", sound.sum(one => one.ward_row(district)[1])),
+      ]),
+      blank: sound.sum(one => one.ward_row(district)[2]),
+      spoiled: 0,
+      ballots_cast: sound.sum(one => one.cast_among(district)),
+      precincts_expected: voting.size,
+      precincts_counted: sound.count(one => voting.has(one.from.precinct)),
+    }
+  }
+}
