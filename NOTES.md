@@ -2,6 +2,7 @@
 
 ## Open questions
 - **Should a reason also mention a contest that isn't in the election file at all?** The ticket lists only the election's own contests. So, as before, "the file has a contest that isn't on the ballot" is given only when none of those is at fault. A file with both kinds of fault can then take two corrections.
+- **May reasons be shortened when a snapshot would be too large to read back?** That takes an election file that's wrong for nearly everyone: with 5,000 precincts and 500 contests, leaving out every district makes a snapshot of 110 MiB, or 290 MiB if each contest's name has 100 characters. We keep every reason whole. A snapshot of over 250 MiB isn't sent, since no later one could replace it, so the county waits, and the log says why, until the election file is mended or corrections arrive.
 
 ## Rules that must always hold
 1. A snapshot's totals are the sum of one whole revision from each precinct that it counts. No vote is counted twice, and no two revisions are mixed. A revision that has arrived always stands for the same file.

@@ -49,7 +49,7 @@ claim never uses network except [
 ]
 
 // Whatever is published has the right totals and lists for the county's tally at one instant.
-claim before Publishing.put(_, _, sent) {
+claim before Publishing.put(_, _, sent, _) {
   any Tally.snapshot(latest) returned taken {
     identical(taken, sent) and snapshot.is_snapshot_of(sent, latest)
   }

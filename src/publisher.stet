@@ -24,11 +24,11 @@ pub fn keep_publishing(service: Publishing, interval: Duration) {
 // reply went through.
 pub fn publish(service: Publishing) {
   // What's sent is a snapshot of the tally, and takes no precinct back from the one it replaces.
-  claim before Publishing.put(_, _, sent) {
+  claim before Publishing.put(_, _, sent, _) {
     last County.snapshot returned taken and identical(taken, sent)
   }
 
-  claim before Publishing.put(_, sequence, sent) {
+  claim before Publishing.put(_, sequence, sent, _) {
     last Publishing.latest returned shown
       and if shown is some(public) {
         sequence == public.sequence + 1 and snapshot.may_replace(sent, public.snapshot)

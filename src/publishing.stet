@@ -7,8 +7,13 @@ import web
 import ./election { Id }
 import ./snapshot { Snapshot }
 
-// The largest counties need under 1 MB. With no limit, a wrong Content-Length could end the worker.
+// The largest counties need under 1 MB, unless thousands of reasons each name hundreds of contests.
+// With no limit, a wrong Content-Length could end the worker.
 const max_snapshot_bytes = 256 << 20
+
+// Each snapshot has to be read back before it's replaced, so one that's too large for that would
+// stay public for good. This leaves room for the rest of the service's reply, and its spacing.
+const max_sent_bytes = max_snapshot_bytes - (6 << 20)
 
 pub type Publishing { api: web.Client, election: Id }
 
@@ -39,18 +44,26 @@ pub fn Publishing.latest(self) -> Published? {
 }
 
 // Fails with the service's 409 unless `sequence` is the next number.
-pub fn Publishing.put(self, sequence: Int, totals: Snapshot) {
+pub fn Publishing.put(self, sequence: Int, totals: Snapshot, max_bytes: Int = max_sent_bytes) {
   // The JSON that's sent means just this snapshot, and goes to its number.
   claim before web.Client.request(_, path, request) {
     path == @address_of(sequence)
       and request.method == "PUT"
       and request.body is :json(body)
       and json.spells(body, totals)
+      and body.size <= max_bytes
   }
 
   claim if succeeds { web.Client.request returned _ }
 
-  call = web.Request { method: "PUT", body: :json(json.encode(totals)) }
+  encoded = json.encode(totals)
+  if encoded.size > max_bytes {
+    fail error.other(
+      "the snapshot is too large to read back, so check the election file against the quarantines"
+    )
+  }
+
+  call = web.Request { method: "PUT", body: :json(encoded) }
   _ = @api.request(@address_of(sequence), call)
 }
 
