@@ -72,21 +72,43 @@ pub fn Snapshot.of(latest: Tally) -> Snapshot {
 
   Snapshot {
     ballots_cast: sound.sum(figures => Int(figures.ballots_cast)),
-    contests: latest.expected.contests.map(contest => add_up(contest, latest.expected, sound)),
+    contests: latest.expected.contests.map(contest => totals_for(contest, latest, sound)),
     counted,
     missing,
     sha256,
   }
 }
 
-fn add_up(contest: Contest, expected: Election, sound: [read Figures]) -> ContestTotals {
+fn totals_for(contest: Contest, latest: Tally, sound: [read Figures]) -> ContestTotals {
+  proved require every figures in sound { results.is_sound(figures, latest.expected) }
   proved require every figures in sound { results.is_sound_in(figures, contest) }
-  claim are_totals(result, contest, voters_among(sound, contest))
+  proved require are_identical(sound, sound_figures(latest))
+  claim are_totals(result, contest, voters_among(sound_figures(latest), contest))
   claim accounted_for(result, contest) == result.ballots_cast
-  claim result.precincts_expected == expected.precincts.count(one => precinct_votes(one, contest))
-  claim result.precincts_counted == voters_among(sound, contest).size
+  claim result.ballots_cast <= sound.sum(figures => figures.ballots_cast)
+  claim is_progress(result, contest, latest)
 
   voters = sound.filter(figures => contest.is_voted_in(figures.precinct))
+  prove are_identical(voters, voters_among(sound_figures(latest), contest))
+  proof voters_are_counted(contest, latest.expected.precincts, latest)
+  proof voters_cast_no_more(contest, sound, latest.expected)
+
+  add_up(
+    contest,
+    voters,
+    latest.expected.precincts.count(precinct => contest.is_voted_in(precinct)),
+  )
+}
+
+fn add_up(contest: Contest, voters: [read Figures], precincts_expected: Int) -> ContestTotals {
+  proved require every figures in voters {
+    precinct_votes(figures.precinct, contest) and results.is_sound_in(figures, contest)
+  }
+
+  claim are_totals(result, contest, voters)
+  claim accounted_for(result, contest) == result.ballots_cast
+  claim result.precincts_expected == precincts_expected and result.precincts_counted == voters.size
+
   proof totals_add_up(contest, voters)
 
   var votes = Map<Text, Int>()
@@ -105,7 +127,7 @@ fn add_up(contest: Contest, expected: Election, sound: [read Figures]) -> Contes
     blank: voters.sum(figures => Int(figures.contests[contest.name].blank)),
     spoiled: voters.sum(figures => Int(figures.contests[contest.name].spoiled)),
     ballots_cast: voters.sum(figures => figures.ballots_with(contest)),
-    precincts_expected: expected.precincts.count(precinct => contest.is_voted_in(precinct)),
+    precincts_expected,
     precincts_counted: voters.size,
   }
 }
@@ -163,7 +185,7 @@ pub spec fn is_snapshot_of(totals: Snapshot, latest: Tally) -> Bool {
   lists_each_precinct(totals, latest)
     and sums_sound_figures(totals, latest)
     and accounts_for_each_ballot(totals, latest.expected)
-    and shows_progress(totals, latest.expected)
+    and shows_progress(totals, latest)
 }
 
 // Each precinct is listed as its latest revision deserves, and nothing else is listed.
@@ -192,33 +214,35 @@ spec fn sums_sound_figures(totals: Snapshot, latest: Tally) -> Bool {
     })
 }
 
-// Each contest's own ballots add up, so the public never sees more votes than voters.
+// Each contest's own ballots add up, and are no more than the county's, so the public never sees
+// more votes than voters.
 spec fn accounts_for_each_ballot(totals: Snapshot, expected: Election) -> Bool {
   totals.contests.size == expected.contests.size
     and (every at in 0..totals.contests.size {
       accounted_for(totals.contests[at], expected.contests[at]) == totals.contests[at].ballots_cast
+        and totals.contests[at].ballots_cast <= totals.ballots_cast
     })
 }
 
-spec fn shows_progress(totals: Snapshot, expected: Election) -> Bool {
-  totals.contests.size == expected.contests.size
+spec fn shows_progress(totals: Snapshot, latest: Tally) -> Bool {
+  totals.contests.size == latest.expected.contests.size
     and (every at in 0..totals.contests.size {
-      is_progress(totals.contests[at], expected.contests[at], expected.precincts, totals.counted)
+      is_progress(totals.contests[at], latest.expected.contests[at], latest)
     })
 }
 
 // A contest shows as fully counted just when every precinct that votes in it is counted.
-spec fn is_progress(
-  totals: ContestTotals,
-  contest: Contest,
-  precincts: [Id],
-  counted: Map<Text, Revision>,
-) -> Bool {
+spec fn is_progress(totals: ContestTotals, contest: Contest, latest: Tally) -> Bool {
+  precincts = latest.expected.precincts
   totals.precincts_expected == precincts.count(one => precinct_votes(one, contest))
     and totals.precincts_counted
-      == precincts.count(one => precinct_votes(one, contest) and counted.has(one))
+      == precincts.count(one => precinct_votes(one, contest) and is_counted(one, latest))
     and (totals.precincts_counted == totals.precincts_expected)
-      == (every one in precincts { not precinct_votes(one, contest) or counted.has(one) })
+      == (every one in precincts { not precinct_votes(one, contest) or is_counted(one, latest) })
+}
+
+spec fn is_counted(precinct: Text, latest: Tally) -> Bool {
+  latest.reports.get(precinct)?.verdict is some(:sound(_))
 }
 
 pub spec fn may_replace(new: Snapshot, shown: Snapshot) -> Bool {
@@ -328,4 +352,26 @@ proof fn totals_add_up(contest: Contest, sound: [Figures]) {
     == sound.sum(figures => cast_in(figures, contest))
 
   if sound.size > 0 { totals_add_up(contest, sound[..sound.size - 1]) }
+}
+
+// Each counted precinct that votes in the contest gives it one file.
+proof fn voters_are_counted(contest: Contest, precincts: [Id], latest: Tally) {
+  claim voters_among(sound_among(precincts, latest), contest).size
+    == precincts.count(one => precinct_votes(one, contest) and is_counted(one, latest))
+
+  if precincts.size > 0 {
+    voters_are_counted(contest, precincts[..precincts.size - 1], latest)
+  }
+}
+
+// A contest is on no more ballots than were cast.
+proof fn voters_cast_no_more(contest: Contest, sound: [Figures], expected: Election) {
+  require every figures in sound { results.is_sound(figures, expected) }
+  claim voters_among(sound, contest).sum(figures => cast_in(figures, contest))
+    <= sound.sum(figures => figures.ballots_cast)
+
+  if sound.size > 0 {
+    voters_cast_no_more(contest, sound[..sound.size - 1], expected)
+    prove cast_in(sound[sound.size - 1], contest) <= sound[sound.size - 1].ballots_cast
+  }
 }
