@@ -177,7 +177,9 @@ fn fault_in(figures: Figures, contest: Contest) -> Text? {
 
   found = figures.contests.get(contest.name) else return "{contest.name}: the contest is left out"
   var votes = 0
-  for choice in contest.choices {
+  for at, choice in contest.choices {
+    invariant votes == contest.choices[..at].sum(done => votes_in(figures, contest.name, done))
+
     votes += found.votes.get(choice) else return "{contest.name}: {choice} is left out"
   }
 
@@ -186,6 +188,8 @@ fn fault_in(figures: Figures, contest: Contest) -> Text? {
   }
 
   accounted_for = votes + found.blank + found.spoiled
+  prove accounted_for == ballots_in(figures, contest)
+
   cast = figures.ballots_with(contest)
   if accounted_for == cast { return none }
 
