@@ -16,12 +16,17 @@ from services import Services
 services = Services(0)
 
 
-def send(precinct, revision, cast, ada, ben, delay=0):
+def send(precinct, revision, cast, ada, ben, ward=None, splits=None, delay=0):
     contests = {
         "Mayor": {"votes": {"Ada Okafor": ada, "Ben Lund": ben}, "blank": 3, "spoiled": 1},
         "School levy": {"votes": {"Yes": cast - 60, "No": 50}, "blank": 10, "spoiled": 0},
     }
-    services.add({"precinct": precinct, "revision": revision, "ballots_cast": cast, "contests": contests}, delay)
+    if ward:
+        contests["Ward 1"] = {"votes": {"Cy Park": ward[0], "Di Reyes": ward[1]}, "blank": 4, "spoiled": 0}
+    figures = {"precinct": precinct, "revision": revision, "ballots_cast": cast, "contests": contests}
+    if splits:
+        figures["splits"] = splits
+    services.add(figures, delay)
     time.sleep(1)
 
 
@@ -31,11 +36,11 @@ with tempfile.TemporaryDirectory() as folder:
     command = [sys.argv[1], here / "election.json", folder, "--interval", "300ms"]
     worker = subprocess.Popen(command, env=os.environ | settings)
     try:
-        send("north", 1, 204, 120, 80, delay=3)  # Its correction overtakes it.
-        send("north", 2, 204, 110, 90)
-        send("south", 1, 154, 70, 88)  # This doesn't add up, and is corrected.
-        send("harbor", 1, 104, 45, 55)
-        send("south", 2, 154, 70, 80)
+        send("north", 1, 204, 120, 80, ward=(105, 95), delay=3)  # Its correction overtakes it.
+        send("north", 2, 204, 110, 90, ward=(105, 95))
+        send("south", 1, 154, 70, 88, ward=(40, 46), splits={"a": 64, "b": 90})  # Two contests don't add up.
+        send("harbor", 1, 104, 45, 55)  # It's outside the ward.
+        send("south", 2, 154, 70, 80, ward=(40, 46), splits={"a": 90, "b": 64})  # This mends both.
         send("harbor", 2, 104, 54, 55)  # This correction doesn't add up.
     finally:
         worker.terminate()
