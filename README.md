@@ -15,6 +15,11 @@ With real services, whose URLs have to be https unless they're on this machine:
 
 The first operand lists the expected precincts and contests, as [example/election.json](example/election.json) does. The election's and the precincts' ids have up to 100 ASCII letters, digits, hyphens or underscores. The second is a folder, where each download is kept as `ELECTION/PRECINCT.REVISION.SHA256.json`.
 
+A contest is countywide unless it has a list such as `"precincts": ["north", "south/a"]`. An entry is a whole precinct, with all its parts, or one part. `"splits": {"south": ["a", "b"]}` gives the parts of each split precinct, which are named as precincts are. The worker doesn't start, and names the entry at fault, if:
+- a contest's list is empty, has an unknown precinct or part, has an entry twice, or has both a precinct and one of its parts;
+- a split is for an unknown precinct, has fewer than two parts, or has a part twice;
+- a precinct or part votes in no contest.
+
 | Option | Default | |
 |-|-|-|
 | `--downloads N` | 8 | How many files to fetch at once, up to 500 |
@@ -33,32 +38,39 @@ Each call has its service's token in `Authorization: Bearer`, and each path begi
 | Publishing | `GET /snapshots/latest` | `{"sequence": 6, "snapshot": {…}}`, or 404 if there's none |
 | Publishing | `PUT /snapshots/SEQUENCE` | 2xx, and the body becomes the latest snapshot. **It has to be refused with 409 unless SEQUENCE is the next number,** counting from 1 |
 
-A result file has every contest and choice, and nothing else. Revisions count from 1, and counts are whole numbers from 0 to 4,294,967,295.
+A result file has just the contests that its precinct, or any part of it, votes in, each with all of its choices. A split precinct's file also gives the ballots cast in each part, which have to add up to `ballots_cast`. Each contest's votes plus blank and spoiled ballots have to equal the ballots cast in the parts that vote in it, or in the precinct if it's unsplit. Revisions count from 1, and counts are whole numbers from 0 to 4,294,967,295.
 
-    {"precinct": "north", "revision": 2, "ballots_cast": 204, "contests": {
-      "Mayor": {"votes": {"Ada Okafor": 110, "Ben Lund": 90}, "blank": 3, "spoiled": 1},
-      "School levy": {"votes": {"Yes": 144, "No": 50}, "blank": 10, "spoiled": 0}}}
+    {"precinct": "south", "revision": 2, "ballots_cast": 154, "splits": {"a": 90, "b": 64}, "contests": {
+      "Mayor": {"votes": {"Ada Okafor": 70, "Ben Lund": 80}, "blank": 3, "spoiled": 1},
+      "School levy": {"votes": {"Yes": 94, "No": 50}, "blank": 10, "spoiled": 0},
+      "Ward 1": {"votes": {"Cy Park": 40, "Di Reyes": 46}, "blank": 4, "spoiled": 0}}}
 
-A snapshot gives the revision of each precinct that's counted or quarantined, and the hash of its file.
+Any fault quarantines the whole precinct. The reason says if the parts are at fault, and otherwise gives each of the election's contests that is, joined by "; ".
 
-    {"ballots_cast": 204,
+A snapshot lists every contest, with the ballots that had it in counted precincts, how many precincts vote in it, wholly or partly, and how many of those are counted. It gives the revision of each precinct that's counted or quarantined, and the hash of its file.
+
+    {"ballots_cast": 154,
      "contests": [
-       {"name": "Mayor", "votes": {"Ada Okafor": 110, "Ben Lund": 90}, "blank": 3, "spoiled": 1},
-       {"name": "School levy", "votes": {"Yes": 144, "No": 50}, "blank": 10, "spoiled": 0}],
-     "counted": {"north": 2},
+       {"name": "Mayor", "votes": {"Ada Okafor": 70, "Ben Lund": 80}, "blank": 3, "spoiled": 1,
+        "ballots_cast": 154, "precincts_expected": 4, "precincts_counted": 1},
+       {"name": "School levy", "votes": {"Yes": 94, "No": 50}, "blank": 10, "spoiled": 0,
+        "ballots_cast": 154, "precincts_expected": 4, "precincts_counted": 1},
+       {"name": "Ward 1", "votes": {"Cy Park": 40, "Di Reyes": 46}, "blank": 4, "spoiled": 0,
+        "ballots_cast": 90, "precincts_expected": 2, "precincts_counted": 1}],
+     "counted": {"south": 2},
      "missing": {
-       "south": {"revision": 1, "reason": "Mayor: 158 votes + 3 blank + 1 spoiled = 162, but 154 ballots were cast"},
-       "harbor": {"reason": "no results have arrived"},
+       "north": {"reason": "no results have arrived"},
+       "harbor": {"revision": 2, "reason": "Mayor: 109 votes + 3 blank + 1 spoiled = 113, but 104 ballots were cast"},
        "ridge": {"reason": "no results have arrived"}},
-     "sha256": {"north": "…", "south": "…"}}
+     "sha256": {"south": "…", "harbor": "…"}}
 
 ## What's proved
 Each item ends with where its proof stops. The rules are numbered as in [NOTES.md](NOTES.md).
 
-- **Judging a file** (rule 3, src/results.stet). A file is accepted just when it can be read, is marked with the right precinct and revision, has the ballot's contests and choices, and each contest's votes plus blank and spoiled ballots equal the ballots cast. Reading the JSON is left to Stet's library.
+- **Judging a file** (rule 3, src/results.stet). A file is accepted just when it can be read, is marked with the right precinct and revision, has its precinct's parts, contests and choices, its parts add up to its ballots cast, and each contest's votes plus blank and spoiled ballots equal the ballots cast in the parts that vote in it. Reading the JSON is left to Stet's library. Reading an entry such as `south/a` as a precinct and a part, and refusing a split that has a part twice, are only tested.
 - **Corrections** (rules 1 and 2, src/tally.stet). A newer revision replaces everything that's held for its precinct, and nothing of another's. No precinct goes back to an older revision, and only a new revision changes figures that are held. That covers one run. Finding each precinct's newest saved file for the next run is only tested.
-- **What's published** (rules 1, 3 and 4, src/main.stet, src/snapshot.stet and src/publishing.stet). The JSON that's sent is a snapshot of the worker's tally at one instant. Each total is the sum over the precincts whose latest revision to arrive is sound, and the county's ballots add up too. Each expected precinct is listed as counted, or else as missing with the reason. The JSON's field names, and the URL that it goes to, are only tested.
-- **No going back in public** (rule 2, src/publisher.stet). A snapshot is sent under the number after the one that the service last showed. Every precinct that's counted or quarantined in that one is still listed, at the same revision or a later one. Unless it's a later one, its file has the same hash, if the public snapshot gave one, and a counted precinct is still counted. A try at publishing fails only if a call to the service fails, or the snapshot would break one of those rules. This relies on the service refusing other numbers, and giving back the whole snapshot that it was sent.
+- **What's published** (rules 1, 3, 4, 7 and 8, src/main.stet, src/snapshot.stet and src/publishing.stet). The JSON that's sent is a snapshot of the worker's tally at one instant. Each total is the sum over the precincts whose latest revision to arrive is sound, and a contest's is over just those that vote in it. Each contest adds up to its own ballots cast, which are no more than the county's. Its two counts of precincts are right, and are equal just when every precinct that votes in it is counted. Each expected precinct is listed as counted, or else as missing with the reason. The JSON's field names, and the URL that it goes to, are only tested.
+- **No going back in public** (rule 2, src/publisher.stet). A snapshot is sent under the number after the one that the service last showed. Every precinct that's counted or quarantined in that one is still listed, at the same revision or a later one. Unless it's a later one, its file has the same hash, if the public snapshot gave one, and a counted precinct is still counted. A try at publishing fails only if the latest snapshot can't be fetched, or this one can't be sent or would break one of those rules. That the worker itself declines to send one only when it's too large to read back is only tested. This relies on the service refusing other numbers, and giving back the whole snapshot that it was sent.
 - **Saving** (rule 5, src/importer.stet and src/archive.stet). A download is counted only after it has been saved and synced, and a later run syncs the folder before it uses the files that it found. A failure to read one of them doesn't stop that run. That it finds the right ones is only tested.
 - **Taking turns** (rule 6, src/schedule.stet). A slot that asks for work gets a file whenever one is due and that revision isn't being fetched: an untried one, or else the one that's longest overdue. A failure puts off only that file, for at most 30 s or the wait that the service asked for. How long a slot stays busy is only tested.
 
@@ -67,4 +79,4 @@ Each item ends with where its proof stops. The rules are numbered as in [NOTES.m
 - Each download has its listed hash, and each saved file that's read back has the hash in its name. It's proved that no file is counted, or quarantines its precinct, without passing that check. Working out the hash is only tested.
 
 ## What's only tested
-The wording of reasons, reading the listing, timeouts, pauses, stopping, and that results get published in the end. src/main.tests runs the whole worker against fake services, with lost and late calls, kills, power cuts, a full disk, damaged and reissued files and a second worker, and checks every number in every snapshot that's sent. test/large_county.py runs the built program on 5,000 precincts and 30 contests, which takes it a few seconds and about 75 MB. test/https.py runs it over https.
+Refusing an election file for its districts or splits, the wording of reasons and that they give every contest at fault, reading the listing, timeouts, pauses, stopping, and that results get published in the end. src/main.tests runs the whole worker against fake services, with lost and late calls, kills, power cuts, a full disk, damaged and reissued files and a second worker, and checks every number in every snapshot that's sent. test/large_county.py runs the built program on 5,000 precincts, which takes it a few seconds. It needs about 75 MB for 30 countywide contests, and about 160 MB for 500 contests with about 30 to a ballot. test/https.py runs it over https.
