@@ -1,8 +1,7 @@
 # Notes
 
 ## Open questions
-- **Should a reason also mention a contest that isn't in the election file at all?** The ticket lists only the election's own contests. So, as before, "the file has a contest that isn't on the ballot" is given only when none of those is at fault. A file with both kinds of fault can then take two corrections.
-- **May reasons be shortened when a snapshot would be too large to read back?** That takes an election file that's wrong for nearly everyone: with 5,000 precincts and 500 contests, leaving out every district makes a snapshot of 110 MiB, or 290 MiB if each contest's name has 100 characters. We keep every reason whole. A snapshot of over 250 MiB isn't sent, since no later one could replace it, so the county waits, and the log says why, until the election file is mended or corrections arrive.
+- **May `--progress` round up to 100% while a precinct is still out?** The ticket's rounding would print `100% counted` for 199 precincts of 200, or 4,975 of 5,000, which breaks rule 8. We keep the rule, so a contest reads 99% until its last precinct is counted. Every other percentage is rounded as the ticket says, so 1 precinct of 201 reads 0%, beside its ballots.
 
 ## Rules that must always hold
 1. A snapshot's totals are the sum of one whole revision from each precinct that it counts. No vote is counted twice, and no two revisions are mixed. A revision that has arrived always stands for the same file.
@@ -13,6 +12,8 @@
 6. A stalled or failing call doesn't hold up the other precincts. Once the services work again, the latest results get published.
 7. In every snapshot, a contest's votes, blank and spoiled ballots come only from counted precincts that vote in it, and add up to its own ballots cast.
 8. A contest shows as fully counted just when every precinct that votes in it is counted.
+9. `--progress` counts just the precincts and ballots that a worker starting on that folder would.
+10. `--progress` makes no call, and creates, changes or removes no file or folder.
 
 ## Other rules
 ### Settled with the owner
@@ -25,6 +26,8 @@
 - If a change to the ballot, a district or a split would uncount a precinct that's counted in public, the worker publishes nothing, and logs the precinct, until the election file is put back or each such precinct has sent a new revision. So a late write-in choice holds up the county until then.
 - Rule 6 allows many failing files to delay a good one, since each try takes a slot for up to the timeout and 1 s more. With the defaults, a file that's listed behind 80 new ones waits 10 s if they all fail at once, and 110 s if they all stall. A larger `--downloads` shortens it.
 - If the worker's folder is removed while it runs, it isn't made again. Each save fails and is logged, until the folder is put back or the worker is restarted.
+- A contest that isn't in the election file at all is given as a reason only when none of the election's own is at fault. A file with both kinds of fault can take two corrections.
+- Reasons are never shortened. A snapshot of over 250 MiB isn't sent, since no later one could replace it, so the county waits, and the log says why, until the election file is mended or corrections arrive.
 
 ### The rest
 - The first snapshot is published at once, even if no precinct has reported. After that, one is sent only when it differs from the published one.
@@ -44,3 +47,7 @@
 - A contest may list every part of a precinct in place of the precinct.
 - An unsplit precinct's file may have `"splits": {}`, since that gives no parts.
 - A reason gives one fault for each contest: the first of a contest that's left out or not voted in, a choice that's left out, an extra choice and a wrong sum.
+- `--progress` shows what's saved, which may differ from what's public. It reads only each precinct's newest file, so it doesn't name an older one that's damaged.
+- `--progress` treats a folder that can't be listed as it does a missing one: it prints no contests, names the folder and exits with 2.
+- `--progress` ignores the other options' values, but one that's invalid, such as `--downloads 0`, is still refused.
+- `--progress` prints a control character in a contest's name, such as a line break, as U+FFFD, so that each contest has one line.
