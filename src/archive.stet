@@ -11,10 +11,14 @@ import ./tally { Tally }
 
 pub type Archive { folder: Path }
 
+fn Archive.under(parent: Path, expected: Election) -> Archive {
+  Archive { folder: "{parent}/{expected.id}" }
+}
+
 pub fn Archive.open(parent: Path, expected: Election) -> Archive {
-  folder: Path = "{parent}/{expected.id}"
-  io.make_folders(folder)
-  Archive { folder }
+  saved = Archive.under(parent, expected)
+  io.make_folders(saved.folder)
+  saved
 }
 
 pub fn Archive.save(self, id: FileId, file: [u8]) {
@@ -26,17 +30,8 @@ pub fn Archive.save(self, id: FileId, file: [u8]) {
   io.save(@path(id), file)
 }
 
-// Judges each precinct's newest file again, since the clerk may have mended the election file.
+// The tally that a worker starts with.
 pub fn Archive.restore(self, expected: Election) -> Tally {
-  // A file that has changed on disk is never counted, and never quarantines its precinct.
-  claim before Tally.receive(_, precinct, revision, contents) {
-    last Archive.read(_, id) returned file
-      and file == contents
-      and id.precinct == precinct
-      and id.revision == revision
-      and id.names(contents)
-  }
-
   // A power cut can't lose a file that was found, even if the run that saved it didn't sync its
   // name.
   claim if succeeds {
@@ -48,14 +43,41 @@ pub fn Archive.restore(self, expected: Election) -> Tally {
   // Only a fault in the folder as a whole stops a run, and never one in a single file.
   claim if fails { io.list_names failed _ or io.sync failed _ }
 
-  newest = @newest_of(io.list_names(@folder))
+  names = io.list_names(@folder)
   io.sync(@folder)
+  @tally_of(names, expected, if_damaged: "will be fetched again")
+}
 
+// The tally that a worker would start with, found without making or syncing any folder.
+pub fn Archive.peek(parent: Path, expected: Election) -> Tally {
+  saved = Archive.under(parent, expected)
+  names = io.list_names(saved.folder) catch io.Error { reason: :missing, .. } {
+    // Nothing has been saved for this election, unless the parent's name is a slip.
+    _ = io.list_names(parent)
+    []
+  }
+
+  saved.tally_of(names, expected, if_damaged: "isn't counted")
+}
+
+// Judges each precinct's newest file again, since the clerk may have mended the election file.
+// `if_damaged` ends the line that's logged for a damaged file.
+fn Archive.tally_of(self, names: [Text], expected: Election, if_damaged: LogLine) -> Tally {
+  // A file that has changed on disk is never counted, and never quarantines its precinct.
+  claim before Tally.receive(_, precinct, revision, contents) {
+    last Archive.read(_, id) returned file
+      and file == contents
+      and id.precinct == precinct
+      and id.revision == revision
+      and id.names(contents)
+  }
+
+  newest = @newest_of(names)
   var restored = Tally(expected)
   for precinct in expected.precincts {
     id = newest.get(precinct) else continue
     file = @read(id) catch e {
-      Log.line("a saved file can't be read, and will be fetched again: {e}")
+      Log.line("a saved file can't be read, and {if_damaged}: {e}")
       restored.note_damaged(id)
       continue
     }
@@ -63,7 +85,7 @@ pub fn Archive.restore(self, expected: Election) -> Tally {
     if id.names(file) {
       _ = restored.receive(id.precinct, id.revision, file)
     } else {
-      Log.line("the saved file {file_name(id)} has changed, and will be fetched again")
+      Log.line("the saved file {file_name(id)} has changed, and {if_damaged}")
       restored.note_damaged(id)
     }
   }

@@ -106,3 +106,53 @@ test "a disk that can't sync a folder can still be used" {
   saved.add("p1", 1, sound_file("p1", 1, ada: 1))
   expect saved.restore(sample_election()).reports.keys() == ["p1"]
 }
+
+// ## Peeking
+
+type Condition = sound | unsound | changed | unreadable
+type Small = Int where 1 <= it <= 4
+
+// There's no precinct p4, and two files may have one revision number.
+data Saved { precinct: Small, revision: Small, ada: Small, condition: Condition }
+
+test "a peek finds what a later run would, and changes nothing" (files: List<Saved>) {
+  io.make_folders("state")
+  for one in files {
+    saved = Archive.open("state", sample_election())
+    precinct = "p{one.precinct}"
+    cast = one.ada + if one.condition is :unsound { 7 } else { 6 }
+    file = samples.result_file(precinct, one.revision, one.ada, cast)
+    id = FileId.of(precinct, one.revision, file)
+    if Fs.denied.has("state/e1/{file_name(id)}") { continue }
+
+    saved.save(id, if one.condition is :changed { "junk" } else { file })
+    if one.condition is :unreadable { Fs.denied.push("state/e1/{file_name(id)}") }
+  }
+
+  changes = Fs.changes_tried
+  seen = Archive.peek("state", sample_election())
+  expect Fs.changes_tried == changes
+  expect seen.reports == Archive.open("state", sample_election()).restore(sample_election()).reports
+}
+
+test "a peek doesn't make the election's folder, or the one that it's in" {
+  expect Archive.peek("state", sample_election()) fails io.Error { reason: :missing, .. }
+  expect not io.exists("state")
+
+  io.make_folders("state")
+  expect Archive.peek("state", sample_election()).reports.is_empty()
+  expect not io.exists("state/e1")
+}
+
+test "a folder that can't be listed doesn't pass for an empty one" {
+  match each(0..3) {
+    0 => Fs.write_file("state", "")
+    1 => Fs.write_file("state/e1", "")
+    else => {
+      _ = Archive.open("state", sample_election())
+      Fs.denied = ["state/e1"]
+    }
+  }
+
+  expect Archive.peek("state", sample_election()) fails io.Error { .. }
+}
