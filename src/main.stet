@@ -1,7 +1,7 @@
-// precincts ELECTION FOLDER
+// precincts ELECTION FOLDER [--progress]
 //
 // COLLECTION_URL and COLLECTION_TOKEN say how to reach the collection service, and PUBLISHING_URL
-// and PUBLISHING_TOKEN the publishing service.
+// and PUBLISHING_TOKEN the publishing service. `--progress` needs none of them.
 import cli
 import client
 import io
@@ -13,6 +13,7 @@ import ./collection { Collection }
 import ./county { County }
 import ./election { Election }
 import ./importer { Importer }
+import ./progress
 import ./publisher
 import ./publishing { Publishing }
 import ./snapshot
@@ -25,6 +26,7 @@ data Options {
   downloads: Downloads = 8,  // fetch up to N files at once
   interval: Period = 5s,     // look for new results, and publish any change, this often
   timeout: Period = 10s,     // give up on a call after this long, and try it again later
+  progress: Bool,            // just print how far each contest's count has got, from the folder
 }
 
 Options is cli.Cli { election as "ELECTION", folder as "FOLDER" }
@@ -61,6 +63,18 @@ fn run(options: Options) -> u8 {
     return io.report(2, "precincts: in the election file, {mistake}")
   }
 
+  if not options.progress { return run_worker(options, expected) }
+
+  print_progress(options.folder.path(), expected)
+  0
+}
+
+fn print_progress(folder: Path, expected: Election) {
+  totals = Archive.peek(folder, expected).snapshot()
+  for contest in totals.contests { Console.print(progress.describe(contest)) }
+}
+
+fn run_worker(options: Options, expected: Election) -> u8 {
   source = Collection.from_env(expected.id, options.timeout)
   outlet = Publishing.from_env(expected.id, options.timeout)
   saved = Archive.open(options.folder.path(), expected)

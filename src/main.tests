@@ -3,9 +3,9 @@ import codec
 import json
 import sha256
 import server/scenarios {
-  Behavior, FakeResponse, HostProcess, PeerRequest, Peers, becomes_true, checkpoint, main_host,
-  peer_address, read_file, run_command, set_disk_fault, set_peer, set_peer_behavior, start_command,
-  wait, write_file,
+  Behavior, CommandResult, FakeResponse, HostProcess, PeerRequest, Peers, becomes_true, checkpoint,
+  main_host, peer_address, read_file, run_command, set_disk_fault, set_peer, set_peer_behavior,
+  start_command, wait, write_file,
 }
 import ./samples {
   election_file, mayor, sound_file, unsound_file, ward_1, ward_2, ward_file, wards_file,
@@ -998,6 +998,117 @@ test "it makes no call if a district or a split has a mistake, and names it" {
     expect run.exit_code == 2 and run.stdout == ""
     expect run.stderr == "precincts: in the election file, {message}\n"
     expect since.outgoing_calls("GET").is_empty() and since.outgoing_calls("PUT").is_empty()
+  })
+}
+
+// ## Progress
+
+// None of the services' settings are set.
+fn with_saved(election: Str, uploads: [Upload], scene: fn()) {
+  scenarios.run(main, autostart: false, files: [("election.json", election)], () => {
+    for upload in uploads { write_file(upload.saved_as(), upload.file()) }
+    scene()
+  })
+}
+
+fn run_progress(options: Str = "") -> CommandResult {
+  run_command("election.json state --progress {options}")
+}
+
+fn printed(lines: [Str]) -> CommandResult { CommandResult { stdout: lines.join("\n") + "\n" } }
+
+test "--progress prints a line for each contest, with its own precincts and ballots" {
+  with_saved(wards_file, [north(), south(1, 90, 60)], () => {
+    expect run_progress() == printed([
+      "Mayor: 67% counted, 350 ballots",
+      "Ward 1: 100% counted, 290 ballots",
+      "Ward 2: 50% counted, 60 ballots",
+    ])
+  })
+}
+
+test "--progress doesn't count a quarantined precinct, even by an earlier revision" {
+  with_saved(wards_file, [north(), south(1, 90, 60), south(2, 60, 90)], () => {
+    expect run_progress() == printed([
+      "Mayor: 33% counted, 200 ballots",
+      "Ward 1: 50% counted, 200 ballots",
+      "Ward 2: 0% counted, 0 ballots",
+    ])
+  })
+}
+
+test "--progress counts the highest revision, whatever the other options are" {
+  options = each("", "--downloads 2", "--interval 1h --timeout 1ms")
+  text = ward_file("harbor", 1, 1200, [mayor([500, 700, 0, 0]), ward_2([640, 550, 9, 1])])
+  uploads = [north(), south(1, 90, 60), south(9, 60, 90), south(10, 90, 60)]
+  with_saved(wards_file, uploads + [Upload { ..harbor(), text }], () => {
+    expect run_progress(options) == printed([
+      "Mayor: 100% counted, 1550 ballots",
+      "Ward 1: 100% counted, 290 ballots",
+      "Ward 2: 100% counted, 1260 ballots",
+    ])
+  })
+}
+
+test "--progress names a damaged file, and doesn't count its precinct" {
+  text = north().file().replace(`"revision": 1`, `"revision": 2`)
+  correction = Upload { precinct: "north", revision: 2, text }
+  with_saved(wards_file, [north(), south(1, 90, 60), correction], () => {
+    if each(true, false) {
+      write_file(correction.saved_as(), text.first_bytes(40))
+    } else {
+      main_host().edit_disk(disk => { disk.denied = [correction.saved_as()] })
+    }
+
+    run = run_progress()
+    expect CommandResult { ..run, stderr: "" } == printed([
+      "Mayor: 33% counted, 150 ballots",
+      "Ward 1: 50% counted, 90 ballots",
+      "Ward 2: 50% counted, 60 ballots",
+    ])
+    expect run.stderr.lines().size == 1 and run.stderr.contains("isn't counted")
+    expect run.stderr.contains("north.2.{correction.hash()}.json")
+  })
+}
+
+test "--progress rounds a half up, and keeps the election file's order" {
+  election = `{"id": "e1", "precincts": ["p1", "p2", "p3", "p4", "p5", "p6", "p7", "p8"],`
+    + `"contests": [{"name": "Sheriff", "choices": ["Gus", "Hal"]}, {"name": "Levy",`
+    + `"choices": ["Yes", "No"], "precincts": ["p1", "p2", "p3", "p4", "p5", "p6"]}]}`
+  text = ward_file("p1", 1, 1, [
+    `"Sheriff": {"votes": {"Gus": 1, "Hal": 0}, "blank": 0, "spoiled": 0}`,
+    `"Levy": {"votes": {"Yes": 0, "No": 0}, "blank": 1, "spoiled": 0}`,
+  ])
+  with_saved(election, [Upload { precinct: "p1", revision: 1, text }], () => {
+    expect run_progress()
+      == printed(["Sheriff: 13% counted, 1 ballot", "Levy: 17% counted, 1 ballot"])
+  })
+}
+
+test "--progress shows an empty count if the folder has only another election" {
+  with_saved(wards_file, [], () => {
+    write_file(north().saved_as().replace("/e1/", "/rehearsal/"), north().file())
+    expect run_progress() == printed([
+      "Mayor: 0% counted, 0 ballots",
+      "Ward 1: 0% counted, 0 ballots",
+      "Ward 2: 0% counted, 0 ballots",
+    ])
+  })
+}
+
+test "--progress refuses a folder that doesn't exist" {
+  with_saved(wards_file, [north(), south(1, 90, 60)], () => {
+    expect run_command("election.json staet --progress")
+      == CommandResult { exit_code: 2, stderr: "precincts: \"staet\": no such file or folder\n" }
+  })
+}
+
+test "--progress refuses a faulty election file as the worker does" {
+  faulty = wards_file.replace(`"south/b", "harbor"`, `"south/b", "harbor", "ridge"`)
+  with_saved(faulty, [north(), south(1, 90, 60)], () => {
+    run = run_progress()
+    expect run.exit_code == 2 and run.stdout == "" and run.stderr.contains("lists ridge")
+    expect run == run_command("election.json state")
   })
 }
 
