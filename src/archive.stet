@@ -52,9 +52,10 @@ pub fn Archive.restore(self, expected: Election) -> Tally {
 pub fn Archive.peek(parent: Path, expected: Election) -> Tally {
   saved = Archive.under(parent, expected)
   names = io.list_names(saved.folder) catch io.Error { reason: :missing, .. } {
-    // Nothing has been saved for this election, unless the parent's name is a slip.
-    _ = io.list_names(parent)
-    []
+    // This fails if the parent is missing too.
+    if not io.list_names(parent).has(expected.id) { return Tally(expected) }
+
+    io.list_names(saved.folder)  // A worker has just made it, or else it's a broken link.
   }
 
   saved.tally_of(names, expected, if_damaged: "isn't counted")

@@ -1,3 +1,4 @@
+import file_details
 import json
 import system { FakeDisk }
 import tasks
@@ -145,9 +146,13 @@ test "a peek doesn't make the election's folder, or the one that it's in" {
 }
 
 test "a folder that can't be listed doesn't pass for an empty one" {
-  match each(0..3) {
+  match each(0..4) {
     0 => Fs.write_file("state", "")
     1 => Fs.write_file("state/e1", "")
+    2 => {
+      io.make_folders("state")
+      file_details.make_symlink("gone", "state/e1")
+    }
     else => {
       _ = Archive.open("state", sample_election())
       Fs.denied = ["state/e1"]
