@@ -1112,6 +1112,57 @@ test "--progress refuses a faulty election file as the worker does" {
   })
 }
 
+test "--progress makes no call and no change, even with the services' settings" {
+  (folder, exit_code) = each(("state", 0), ("other", 0), ("absent", 2))
+  with_services(() => {
+    Peers.add(sound("p1", 1, 10))
+    write_file(sound("p1", 1, 10).saved_as(), "junk")
+    write_file(sound("p2", 1, 200).saved_as(), sound("p2", 1, 200).file())
+    write_file("other/notes.txt", "")
+
+    changes = main_host().edit_disk(disk => disk.changes_tried)
+    since = checkpoint()
+    expect run_command("election.json {folder} --progress").exit_code == exit_code
+    expect since.outgoing_calls("GET").is_empty() and since.outgoing_calls("PUT").is_empty()
+    expect main_host().edit_disk(disk => disk.changes_tried) == changes
+  })
+}
+
+test "--progress sees only whole revisions while a worker is saving them, and doesn't hinder it" {
+  stages = [
+    printed(["Mayor: 0% counted, 0 ballots", "Levy: 0% counted, 0 ballots"]),
+    printed(["Mayor: 33% counted, 16 ballots", "Levy: 33% counted, 16 ballots"]),
+    printed(["Mayor: 33% counted, 26 ballots", "Levy: 33% counted, 26 ballots"]),
+  ]
+  with_services(() => {
+    write_file("state/notes.txt", "")
+    set_disk_fault(:slow(20ms))  // Several looks then fall within each save.
+    simulate(only: [], () => {
+      worker = start_worker("--interval 200ms")
+      for revision in 1..=2 {
+        Peers.add(sound("p1", revision, 10 * revision))
+        var looks = List<HostProcess>()
+        while not worker.stderr().contains("p1 revision {revision} is counted") {
+          looks.push(start_command("election.json state --progress"))
+          wait(30ms)
+        }
+
+        for look in looks {
+          exit_code = look.wait_for_exit(10s) else panic("it doesn't wait for the worker")
+          seen = CommandResult { exit_code, stdout: look.stdout(), stderr: look.stderr() }
+          expect seen == stages[revision - 1] or seen == stages[revision]
+        }
+
+        expect run_progress() == stages[revision]
+      }
+
+      expect not worker.stderr().contains("can't")
+    })
+
+    expect_public("p1@2 Ada=20")
+  })
+}
+
 // ## Any failure at any point
 // The fake publishing service checks the rules on each snapshot that it's sent.
 
