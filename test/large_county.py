@@ -2,12 +2,15 @@
 # Runs the built worker over real sockets and a real disk, on a county as large as any in the United States. It's
 # killed partway, and a second run finishes the count and takes corrections. Every snapshot is added up again here.
 # The county votes twice: on one ballot of 30 contests, and then on 500 contests, with about 30 to a ballot.
+# --progress is run beside the worker and after it, and has to agree with what's published.
 import json
+import math
 import os
 import random
 import subprocess
 import sys
 import time
+from fractions import Fraction
 
 sys.dont_write_bytecode = True
 from services import Services
@@ -40,6 +43,28 @@ def many_ballots():
 
 def revisions(snapshot):
     return snapshot["counted"] | {name: entry.get("revision", 0) for name, entry in snapshot["missing"].items()}
+
+
+def run_progress():
+    command = [os.environ["PROGRAM"], "election.json", "state", "--progress"]
+    run = subprocess.run(command, capture_output=True, text=True, timeout=120)
+    assert run.returncode == 0 and run.stderr == "", run.stderr[-2000:]
+    return run.stdout.splitlines()
+
+
+def progress_in(snapshot):
+    lines = []
+    for contest in snapshot["contests"]:
+        share = Fraction(contest["precincts_counted"], contest["precincts_expected"])
+        percent = min(math.floor(100 * share + Fraction(1, 2)), 100 if share == 1 else 99)
+        ballots = "1 ballot" if contest["ballots_cast"] == 1 else f"{contest['ballots_cast']} ballots"
+        lines.append(f"{contest['name']}: {percent}% counted, {ballots}")
+    return lines
+
+
+def folder_state():
+    paths = [os.path.join(folder, name) for folder, _, names in os.walk("state") for name in [".", *names]]
+    return {path: os.stat(path).st_ctime_ns for path in paths}
 
 
 def play_night(election):
@@ -96,8 +121,10 @@ def play_night(election):
         worker.wait()
 
         worker = start()
+        assert len(run_progress()) == len(election["contests"])
         wait_until(lambda: services.snapshots and revisions(services.snapshots[-1]) == latest)
         assert services.downloads < len(precincts) + 500, "the second run fetched what the first had saved"
+        assert run_progress() == progress_in(services.snapshots[-1])
 
         for precinct in rng.sample(precincts, 500):
             send(precinct, 2, is_sound=rng.random() > 0.2)
@@ -109,6 +136,10 @@ def play_night(election):
         worker.kill()
 
     check_snapshots(services.snapshots, election, ballots, sent)
+
+    before = folder_state()
+    assert run_progress() == progress_in(services.snapshots[-1])
+    assert folder_state() == before
 
 
 def check_snapshots(snapshots, election, ballots, sent):
