@@ -43,6 +43,13 @@ pub fn Archive.restore(self, expected: Election) -> Tally {
   // Only a fault in the folder as a whole stops a run, and never one in a single file.
   claim if fails { io.list_names failed _ or io.sync failed _ }
 
+  // It's `tally_of` all that's in the folder.
+  claim if succeeds {
+    any io.list_names(path) returned listed {
+      path == @folder and Archive.tally_of(self, listed, expected, _) returned result
+    }
+  }
+
   names = io.list_names(@folder)
   io.sync(@folder)
   @tally_of(names, expected, if_damaged: "will be fetched again")
@@ -50,6 +57,16 @@ pub fn Archive.restore(self, expected: Election) -> Tally {
 
 // The tally that a worker would start with, found without making or syncing any folder.
 pub fn Archive.peek(parent: Path, expected: Election) -> Tally {
+  // As in `restore`, it's `tally_of` all that's in the folder. It's only empty otherwise if the
+  // parent is there, and the election's folder isn't.
+  claim if succeeds {
+    any io.list_names(path) returned listed {
+      own = Archive.under(parent, expected)
+      (path == own.folder and Archive.tally_of(own, listed, expected, _) returned result)
+        or (path == parent and not listed.has(expected.id) and identical(result, Tally(expected)))
+    }
+  }
+
   saved = Archive.under(parent, expected)
   names = io.list_names(saved.folder) catch io.Error { reason: :missing, .. } {
     // This fails if the parent is missing too.

@@ -58,6 +58,12 @@ claim before Publishing.put(_, _, sent, _) {
 }
 
 fn run(options: Options) -> u8 {
+  // With --progress, it makes no call and only reads files.
+  claim if options.progress { run_worker never called }
+  claim never uses network except [run_worker]
+  claim never uses files except [files.read, run_worker]
+  claim never uses programs
+
   expected = settings.json_file<Election>(options.election.path())
   if expected.find_mistake() is some(mistake) {
     return io.report(2, "precincts: in the election file, {mistake}")
@@ -70,8 +76,20 @@ fn run(options: Options) -> u8 {
 }
 
 fn print_progress(folder: Path, expected: Election) {
-  totals = Archive.peek(folder, expected).snapshot()
-  for contest in totals.contests { Console.print(progress.describe(contest)) }
+  // What's printed is a snapshot of the folder's tally, as a worker would publish it.
+  claim if succeeds {
+    any Archive.peek(parent, wanted) returned found {
+      parent == folder
+        and identical(wanted, expected)
+        and any Tally.snapshot(latest) returned totals {
+          identical(latest, found)
+            and snapshot.is_snapshot_of(totals, found)
+            and progress.print(totals.contests) returned _
+        }
+    }
+  }
+
+  progress.print(Archive.peek(folder, expected).snapshot().contests)
 }
 
 fn run_worker(options: Options, expected: Election) -> u8 {
