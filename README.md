@@ -25,8 +25,21 @@ A contest is countywide unless it has a list such as `"precincts": ["north", "so
 | `--downloads N` | 8 | How many files to fetch at once, up to 500 |
 | `--interval TIME` | 5s | How often to look for new results, and to publish any change |
 | `--timeout TIME` | 10s | How long a whole call may take before it's given up and tried again later |
+| `--progress` | | Print how far each contest's count has got, and exit (see below) |
 
 It logs to standard error, and runs until Ctrl-C or SIGTERM, since a correction can always come. Then it drops unfinished downloads, and takes up to 5 s to publish what it has. It exits with 0 if that worked, 1 if the published totals may be behind, and 2 if it couldn't start. Run the same command again to pick up the work, even after a crash.
+
+## How far the count has got
+`--progress` reads the election file and the folder, prints a line for each contest in the election file's order, and exits with 0. It needs none of the services' settings, changes nothing, and may be run while a worker is using the folder. The other options have no effect on it.
+
+    $ tmp/main example/election.json data --progress
+    Mayor: 25% counted, 154 ballots
+    School levy: 25% counted, 154 ballots
+    Ward 1: 50% counted, 90 ballots
+
+The percentage is the contest's counted precincts out of those that vote in it. It's rounded to the nearest whole number, with a half going up, but **stays at 99% until the last precinct is counted.** The ballots are the contest's own.
+
+It counts what a worker starting on that folder would, so it leaves out a precinct that's quarantined, or whose newest file is damaged. It names that file on standard error, and still exits with 0. If the folder has nothing for this election, every contest reads `0% counted, 0 ballots`. If the folder doesn't exist, or the election file is faulty, it says so, prints no contests and exits with 2.
 
 ## The services
 Each call has its service's token in `Authorization: Bearer`, and each path begins with `/elections/ID`.
@@ -73,10 +86,11 @@ Each item ends with where its proof stops. The rules are numbered as in [NOTES.m
 - **No going back in public** (rule 2, src/publisher.stet). A snapshot is sent under the number after the one that the service last showed. Every precinct that's counted or quarantined in that one is still listed, at the same revision or a later one. Unless it's a later one, its file has the same hash, if the public snapshot gave one, and a counted precinct is still counted. A try at publishing fails only if the latest snapshot can't be fetched, or this one can't be sent or would break one of those rules. That the worker itself declines to send one only when it's too large to read back is only tested. This relies on the service refusing other numbers, and giving back the whole snapshot that it was sent.
 - **Saving** (rule 5, src/importer.stet and src/archive.stet). A download is counted only after it has been saved and synced, and a later run syncs the folder before it uses the files that it found. A failure to read one of them doesn't stop that run. That it finds the right ones is only tested.
 - **Taking turns** (rule 6, src/schedule.stet). A slot that asks for work gets a file whenever one is due and that revision isn't being fetched: an untried one, or else the one that's longest overdue. A failure puts off only that file, for at most 30 s or the wait that the service asked for. How long a slot stays busy is only tested.
+- **`--progress`** (rules 8, 9 and 10, src/main.stet, src/archive.stet and src/progress.stet). It makes no call, and creates, changes or removes no file or folder. It hands the folder's listing to the same function that a starting worker does, and takes its numbers from a snapshot of the result, as in "What's published". A percentage is rounded as described above, and is 100 just when the two counts of precincts are equal. Putting the right numbers and words on each line, and that the two runs then agree on the same folder, are only tested.
 
 ## What's checked as it runs
 - The election lists no precinct, contest or choice twice.
 - Each download has its listed hash, and each saved file that's read back has the hash in its name. It's proved that no file is counted, or quarantines its precinct, without passing that check. Working out the hash is only tested.
 
 ## What's only tested
-Refusing an election file for its districts or splits, the wording of reasons and that they give every contest at fault, reading the listing, timeouts, pauses, stopping, and that results get published in the end. src/main.tests runs the whole worker against fake services, with lost and late calls, kills, power cuts, a full disk, damaged and reissued files and a second worker, and checks every number in every snapshot that's sent. test/large_county.py runs the built program on 5,000 precincts, which takes it a few seconds. It needs about 75 MB for 30 countywide contests, and about 160 MB for 500 contests with about 30 to a ballot. test/https.py runs it over https.
+Refusing an election file for its districts or splits, the wording of reasons and that they give every contest at fault, reading the listing, timeouts, pauses, stopping, and that results get published in the end. src/main.tests runs the whole worker against fake services, with lost and late calls, kills, power cuts, a full disk, damaged and reissued files and a second worker, and checks every number in every snapshot that's sent. test/large_county.py runs the built program on 5,000 precincts, which takes it a few seconds. It needs about 75 MB for 30 countywide contests, and about 160 MB for 500 contests with about 30 to a ballot. It also checks `--progress` against what's published, which takes under a second and about 150 MB. test/https.py runs it over https.
