@@ -78,15 +78,38 @@ A snapshot lists every contest, with the ballots that had it in counted precinct
      "sha256": {"south": "…", "harbor": "…"}}
 
 ## What's proved
-Each item ends with where its proof stops. The rules are numbered as in [NOTES.md](NOTES.md).
+The rules are numbered as in [NOTES.md](NOTES.md). Each item says where its proof stops, and several share these gaps:
+- Reading JSON is left to Stet's library.
+- Reading a district's entry, such as `south/a`, as a precinct and a part is only tested.
+- The JSON's field names and each call's URL, including a snapshot's number in it, are only tested.
 
-- **Judging a file** (rule 3, src/results.stet). A file is accepted just when it can be read, is marked with the right precinct and revision, has its precinct's parts, contests and choices, its parts add up to its ballots cast, and each contest's votes plus blank and spoiled ballots equal the ballots cast in the parts that vote in it. Reading the JSON is left to Stet's library. Reading an entry such as `south/a` as a precinct and a part, and refusing a split that has a part twice, are only tested.
-- **Corrections** (rules 1 and 2, src/tally.stet). A newer revision replaces everything that's held for its precinct, and nothing of another's. No precinct goes back to an older revision, and only a new revision changes figures that are held. That covers one run. Finding each precinct's newest saved file for the next run is only tested.
-- **What's published** (rules 1, 3, 4, 7 and 8, src/main.stet, src/snapshot.stet and src/publishing.stet). The JSON that's sent is a snapshot of the worker's tally at one instant. Each total is the sum over the precincts whose latest revision to arrive is sound, and a contest's is over just those that vote in it. Each contest adds up to its own ballots cast, which are no more than the county's. Its two counts of precincts are right, and are equal just when every precinct that votes in it is counted. Each expected precinct is listed as counted, or else as missing with the reason. The JSON's field names, and the URL that it goes to, are only tested.
-- **No going back in public** (rule 2, src/publisher.stet). A snapshot is sent under the number after the one that the service last showed. Every precinct that's counted or quarantined in that one is still listed, at the same revision or a later one. Unless it's a later one, its file has the same hash, if the public snapshot gave one, and a counted precinct is still counted. A try at publishing fails only if the latest snapshot can't be fetched, or this one can't be sent or would break one of those rules. That the worker itself declines to send one only when it's too large to read back is only tested. This relies on the service refusing other numbers, and giving back the whole snapshot that it was sent.
-- **Saving** (rule 5, src/importer.stet and src/archive.stet). A download is counted only after it has been saved and synced, and a later run syncs the folder before it uses the files that it found. A failure to read one of them doesn't stop that run. That it finds the right ones is only tested.
-- **Taking turns** (rule 6, src/schedule.stet). A slot that asks for work gets a file whenever one is due and that revision isn't being fetched: an untried one, or else the one that's longest overdue. A failure puts off only that file, for at most 30 s or the wait that the service asked for. How long a slot stays busy is only tested.
-- **`--progress`** (rules 8, 9 and 10, src/main.stet, src/archive.stet and src/progress.stet). It makes no call, and creates, changes or removes no file or folder. It hands the folder's listing to the same function that a starting worker does, and takes its numbers from a snapshot of the result, as in "What's published". A percentage is rounded as described above, and is 100 just when the two counts of precincts are equal. Putting the right numbers and words on each line, and that the two runs then agree on the same folder, are only tested.
+**Judging a file** (rule 3, src/results.stet). A file is accepted if all of these hold, and never otherwise:
+- It can be read, and is marked with the right precinct and revision.
+- It has exactly its precinct's parts, contests and choices.
+- Its parts add up to its ballots cast.
+- Each contest's votes plus blank and spoiled ballots equal the ballots that had that contest.
+
+Refusing an election file whose split has a part twice is only tested.
+
+**Corrections** (rules 1 and 2, src/tally.stet). A newer revision replaces all of its precinct's figures, and none of another's. Within one run, no precinct goes back to an older revision, and only a new revision changes its figures. Which saved file the next run starts from is only tested. If the folder has two files under one revision, it can pick the wrong one ([REVIEWS.md](REVIEWS.md), bug 1).
+
+**What's published** (rules 1, 3, 4, 7 and 8, src/main.stet, src/snapshot.stet and src/publishing.stet). Each snapshot that's sent shows the worker's count at one instant:
+- A precinct is counted if its latest revision to arrive was accepted. Every other expected precinct is listed as missing, with the reason.
+- Each total is the sum over the counted precincts, and a contest's is over just those that vote in it.
+- Each contest adds up to its own ballots cast, which are no more than the county's.
+- A contest's `precincts_expected` and `precincts_counted` are right, so they're equal just when every precinct that votes in it is counted.
+
+**No going back in public** (rule 2, src/publisher.stet). The worker fetches the public snapshot before it sends one, and gives the new one the next number. For each precinct that's counted or quarantined in public:
+- The new snapshot has the same revision, or a later one.
+- If it's the same revision, a counted precinct is still counted, and its file has the same hash, if the public snapshot gave one.
+
+A try at publishing fails only if it would break those rules, or the fetch or the sending fails. All this relies on the service refusing any number but the next, and giving back the whole snapshot that it was sent. It isn't proved that only a 404 is taken for "nothing is public yet". Holding back a snapshot for its size is only tested, and one that's too large to read back can still get through (REVIEWS.md, bug 2).
+
+**Saving** (rule 5, src/importer.stet and src/archive.stet). A download is counted only after it has been saved and synced to disk. The function that restores the count for a later run syncs the folder too, and an unreadable file doesn't stop it. That a starting worker takes its count from that function, and that it finds the right files, are only tested.
+
+**Taking turns** (rule 6, src/schedule.stet). When the download queue is asked for work, it hands out a file whenever one is due and that revision isn't being fetched: an untried one, or else the one that's longest overdue. When it's told of a failure, it puts off only that file, for at most 30 s, or a longer wait that it's given. How the worker uses the queue is only tested: adding each needed file, reporting each download's end, passing on the wait that the service asked for, and how long a download keeps others waiting.
+
+**`--progress`** (rules 8, 9 and 10, src/main.stet, src/archive.stet and src/progress.stet). It makes no call, and creates, changes or removes no file or folder. It counts the folder's files with the same code that restores a worker's count, and its totals are right for that count, as in "What's published". A percentage is rounded as described above, and is 100 just when all of the contest's precincts are counted. Putting the right numbers and words on each line, and that it agrees with a worker started on the same folder, are only tested.
 
 ## What's checked as it runs
 - The election lists no precinct, contest or choice twice.
