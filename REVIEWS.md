@@ -41,3 +41,40 @@ These follow README.md or NOTES.md, but could hurt.
 - **Stopping:** signals during a stalled publish, and nine kills or stops during three revisions of 5,000 precincts and 500 contests, at `--downloads 500`. Every snapshot matched sums that were worked out separately, and no precinct went back.
 - **`--progress`:** beside those busy workers, with broken service settings, with a piped election file, and under strace, which showed no call and no write. On that county it took 0.7 s, and matched the last snapshot.
 - **A listing of two million entries,** whose newest file was published after 5 s, in about 560 MB.
+
+## 2027-01-06, a second review, at b2bb097
+One more bug, a minor one that the log shows. No wrong total or lost result was found. The code hasn't changed since the review above, so bugs 1 and 2 stand, and weren't tried again. Everything below was seen in the built program, against stand-in services.
+
+### Bug 3: `--timeout` can't give a slow https service more than 10 s to connect
+**Input.** Both services use https, and wait 12 s before each TLS handshake, as an overloaded server may. After that they answer at once. One sound file is listed. Run the worker with `--timeout 2m`.
+
+**Right answer.** The file is fetched and published. README.md says that `--timeout` is "how long a whole call may take before it's given up", and these calls take 12 s. Python's client got the listing from that service in 12 s.
+
+**What it did.** It gave up after 10 s, logging `it wasn't sent, because its timeout, or the time for connecting and the TLS handshake (Network.connect_timeout), ran out first`. In two minutes no call got through, and nothing was imported or published. The clerk has no option that changes this. An 8 s handshake works, and so does a download that takes 70 s to answer.
+
+### For the owner to decide
+These could fairly be meant, but could hurt.
+- **A mistyped revision number shuts out a precinct's corrections.** With `n` revision 1 public, list its revision 2 as 22 by mistake. It's quarantined, rightly. Once the listing is mended, the sound revisions 2 and 3 are each skipped with one log line, and `n` stays out of the totals. If the clerk then deletes the bad file and restarts, the whole county is held up. The way out is to send revision 23, and nothing tells the clerk so.
+- **The worker stops working while nobody reads its log.** With standard error on a pipe that isn't read, as with `2>&1 | less`, it stopped at 1,655 downloads of 3,000, and the public stayed at 1,438 precincts.
+- **One Latin-1 byte in the listing holds up every precinct,** even in a field that the worker doesn't use, such as `"by": "José"`. So does one entry with `"revision": NaN`. The log says why, but for the byte it doesn't say where. Such a listing isn't valid JSON, so the rule that skips an unreadable entry doesn't reach it.
+- **A bad number gets a reason that names no contest, and hides the other faults.** With −1 votes in one contest and a wrong sum in another, the whole reason is `the file can't be read: "contests.*.votes.*": must be 0 to 4294967295`. A missing `blank` doesn't name its contest either. The ticket on districts wanted each contest at fault named, so that one correction can mend them all.
+- **Any extra field quarantines a sound file,** such as `"sent"` beside `"revision"`. The reason gives a line and column, but not the field's name. Neither README.md nor NOTES.md says that extra fields are refused.
+- **The log cuts a reason at 1,000 bytes.** With 30 contests at fault it gave only the first ten, and the snapshot had all 30. NOTES.md says that reasons are never shortened, which holds only for snapshots.
+- **Any 2xx reply to a snapshot is believed.** With a stand-in gateway that answered each PUT with 200 and an HTML page, the worker logged `published snapshot 1` each time and exited with 0, with nothing public. README.md's contract rules out such a service.
+- **A Retry-After is forgotten if the file drops out of one listing.** With every second listing empty, as from a lagging replica, a file that answered `Retry-After: 300` was asked for four times in 35 s.
+
+### What else was tried, with nothing wrong
+- **https:** Ctrl-C and SIGTERM to the whole process group, the TLS helper killed during a run, a certificate for the wrong host that's then mended, and a collection service that stalls for 40 s at `--downloads 500`, while publishing went on.
+- **The machine:** limits of 1,024 and 256 open files at `--downloads 500`, syncs that take 1 s or 6 s, a stop during those, a failing sync at the start, a log or an output on a full disk, and idle connections that die silently, which cost 20 s. Memory and open files stayed flat over 46,000 calls.
+- **Result files and listings:** Latin-1, half a surrogate pair, a choice that's repeated through an escape, `-0`, exponents, sums past 32 bits, trailing NUL or Ctrl-Z, a forged log line in a name, and `../` in a hash.
+- **Settings:** the longest intervals and timeouts, malformed URLs and tokens, whose secrets weren't echoed, and an empty folder name.
+- **Publishing:** a redirected PUT, a 100 followed by a 503, a 204, 304, 403 or 410 for the latest snapshot, and a service that's emptied or put back to an old state during a run.
+- **The folder:** names that aren't UTF-8 or that nearly match a saved file's, and two workers saving the same 9,000 files at once.
+- **Size,** with the default options, and each contest's ballots checked against separate sums:
+
+| County | All published after | Memory |
+|-|-|-|
+| 5,000 precincts of 20 parts each, and 500 contests, 30 to a precinct | 7 s | 0.7 GB |
+| 5,000 precincts, and 500 countywide contests | 13 s | 1.1 GB |
+| 5,000 precincts, and 30 contests of 135 choices | 19 s | 2.3 GB |
+| 50,000 precincts, and 30 contests | 25 s | 0.6 GB |
