@@ -1,7 +1,7 @@
 # Notes
 
 ## Open questions
-- **May `--progress` round up to 100% while a precinct is still out?** The ticket's rounding would print `100% counted` for 199 precincts of 200, or 4,975 of 5,000, which breaks rule 8. We keep the rule, so a contest reads 99% until its last precinct is counted. Every other percentage is rounded as the ticket says, so 1 precinct of 201 reads 0%, beside its ballots.
+None.
 
 ## Rules that must always hold
 1. A snapshot's totals are the sum of one whole revision from each precinct that it counts. No vote is counted twice, and no two revisions are mixed. A revision that has arrived always stands for the same file.
@@ -28,6 +28,7 @@
 - If the worker's folder is removed while it runs, it isn't made again. Each save fails and is logged, until the folder is put back or the worker is restarted.
 - A contest that isn't in the election file at all is given as a reason only when none of the election's own is at fault. A file with both kinds of fault can take two corrections.
 - Reasons are never shortened. A snapshot of over 250 MiB isn't sent, since no later one could replace it, so the county waits, and the log says why, until the election file is mended or corrections arrive.
+- In `--progress`, a contest reads 99% until its last precinct is counted, even with 199 precincts of 200. Every other percentage is rounded to the nearest, so 1 precinct of 201 reads 0%, beside its ballots.
 
 ### The rest
 - The first snapshot is published at once, even if no precinct has reported. After that, one is sent only when it differs from the published one.
