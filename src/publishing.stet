@@ -15,6 +15,8 @@ const max_snapshot_bytes = 256 << 20
 // stay public for good. This leaves room for the rest of the service's reply, and its spacing.
 const max_sent_bytes = max_snapshot_bytes - (6 << 20)
 
+pub type SentBytes = Int where it <= max_sent_bytes
+
 pub type Publishing { api: web.Client, election: Id }
 
 pub type Sequence = Int where 1 <= it < Int.max_value()
@@ -27,6 +29,7 @@ pub fn Publishing.from_env(election: Id, timeout: Duration) -> Publishing {
 
 // Returns none if nothing has been published.
 pub fn Publishing.latest(self) -> Published? {
+  claim before web.Client.request(_, _, request) { request.max_body == max_snapshot_bytes }
   claim if succeeds and result is some(public) {
     any web.Response.parse_json<Published>(_) returned shown { identical(shown, public) }
   }
@@ -44,7 +47,18 @@ pub fn Publishing.latest(self) -> Published? {
 }
 
 // Fails with the service's 409 unless `sequence` is the next number.
-pub fn Publishing.put(self, sequence: Int, totals: Snapshot, max_bytes: Int = max_sent_bytes) {
+pub fn Publishing.put(
+  self,
+  sequence: Int,
+  totals: Snapshot,
+  max_bytes: SentBytes = max_sent_bytes,
+) {
+  // What's sent can be read back, even if the service turns every byte into an escape such as
+  // \u007f, and adds a mebibyte of its own.
+  claim before web.Client.request(_, _, request) {
+    request.body is :json(body) and 6 * body.size + (1 << 20) <= max_snapshot_bytes
+  }
+
   // The JSON that's sent means just this snapshot, and goes to its number.
   claim before web.Client.request(_, path, request) {
     path == @address_of(sequence)
