@@ -14,6 +14,7 @@ None.
 8. A contest shows as fully counted just when every precinct that votes in it is counted.
 9. `--progress` counts just the precincts and ballots that a worker starting on that folder would.
 10. `--progress` makes no call, and creates, changes or removes no file or folder.
+11. No snapshot is sent that escaping could make too large to read back.
 
 ## Other rules
 ### Settled with the owner
@@ -27,7 +28,7 @@ None.
 - Rule 6 allows many failing files to delay a good one, since each try takes a slot for up to the timeout and 1 s more. With the defaults, a file that's listed behind 80 new ones waits 10 s if they all fail at once, and 110 s if they all stall. A larger `--downloads` shortens it.
 - If the worker's folder is removed while it runs, it isn't made again. Each save fails and is logged, until the folder is put back or the worker is restarted.
 - A contest that isn't in the election file at all is given as a reason only when none of the election's own is at fault. A file with both kinds of fault can take two corrections.
-- Reasons are never shortened. A snapshot of over 250 MiB isn't sent, since no later one could replace it, so the county waits, and the log says why, until the election file is mended or corrections arrive.
+- Reasons are never shortened. A snapshot of over 40 MiB isn't sent, since it might not be read back and replaced, so the county waits, and the log says why, until the election file is mended or corrections arrive.
 - In `--progress`, a contest reads 99% until its last precinct is counted, even with 199 precincts of 200. Every other percentage is rounded to the nearest, so 1 precinct of 201 reads 0%, beside its ballots.
 
 ### The rest
@@ -36,7 +37,7 @@ None.
 - A free slot takes a file that hasn't been tried yet, or else the failed one that's longest overdue.
 - After a failed download, its slot rests for 1 s. A Retry-After lengthens the wait for the call that got it, up to 5 minutes: that one file, the next listing or the next snapshot.
 - A download that has the wrong hash, is over 16 MiB or can't be saved counts as failed, and doesn't quarantine its precinct.
-- A listing, or a reply with the latest snapshot, counts as failed if it's over 256 MiB.
+- A listing counts as failed if it's over 256 MiB.
 - Only a precinct's highest listed revision is fetched. If it's listed with several hashes, the first download that matches one is kept. Revisions can't be withdrawn: if the listing drops one or goes back, the saved one stays, so give a rehearsal its own election id or folder.
 - A listed file that's for an unexpected precinct, is older than the saved one or has an unreadable entry is skipped, and logged once.
 - A saved file that can't be read, or no longer has the hash in its name, is logged at the start, and fetched again. Until then its precinct is missing, and no earlier revision stands in for it. A file with no hash in its name is ignored.

@@ -51,6 +51,8 @@ Each call has its service's token in `Authorization: Bearer`, and each path begi
 | Publishing | `GET /snapshots/latest` | `{"sequence": 6, "snapshot": {…}}`, or 404 if there's none |
 | Publishing | `PUT /snapshots/SEQUENCE` | 2xx, and the body becomes the latest snapshot. **It has to be refused with 409 unless SEQUENCE is the next number,** counting from 1 |
 
+The worker reads the latest snapshot back before it replaces it, and reads a reply of up to 256 MiB. Since `\u` escapes can make text six times as long, it sends no snapshot of over 40 MiB. Only a great many long reasons make one that large. It then logs why, and the county waits until the election file is mended or corrections arrive.
+
 A result file has just the contests that its precinct, or any part of it, votes in, each with all of its choices. A split precinct's file also gives the ballots cast in each part, which have to add up to `ballots_cast`. Each contest's votes plus blank and spoiled ballots have to equal the ballots cast in the parts that vote in it, or in the precinct if it's unsplit. Revisions count from 1, and counts are whole numbers from 0 to 4,294,967,295.
 
     {"precinct": "south", "revision": 2, "ballots_cast": 154, "splits": {"a": 90, "b": 64}, "contests": {
@@ -103,7 +105,9 @@ Refusing an election file whose split has a part twice is only tested.
 - The new snapshot has the same revision, or a later one.
 - If it's the same revision, a counted precinct is still counted, and its file has the same hash, if the public snapshot gave one.
 
-A try at publishing fails only if it would break those rules, or the fetch or the sending fails. All this relies on the service refusing any number but the next, and giving back the whole snapshot that it was sent. It isn't proved that only a 404 is taken for "nothing is public yet". Holding back a snapshot for its size is only tested, and one that's too large to read back can still get through (REVIEWS.md, bug 2).
+A try at publishing fails only if it would break those rules, or the fetch or the sending fails. All this relies on the service refusing any number but the next, and giving back the whole snapshot that it was sent. It isn't proved that only a 404 is taken for "nothing is public yet".
+
+**Reading it back** (rule 11, src/publishing.stet). Six times the size of any snapshot that's sent, and 1 MiB more, is within the limit on the reply that gives it back. That one of up to 40 MiB does get sent is only tested.
 
 **Saving** (rule 5, src/importer.stet and src/archive.stet). A download is counted only after it has been saved and synced to disk. The function that restores the count for a later run syncs the folder too, and an unreadable file doesn't stop it. That a starting worker takes its count from that function, and that it finds the right files, are only tested.
 
@@ -116,4 +120,4 @@ A try at publishing fails only if it would break those rules, or the fetch or th
 - Each download has its listed hash, and each saved file that's read back has the hash in its name. It's proved that no file is counted, or quarantines its precinct, without passing that check. Working out the hash is only tested.
 
 ## What's only tested
-Refusing an election file for its districts or splits, the wording of reasons and that they give every contest at fault, reading the listing, timeouts, pauses, stopping, and that results get published in the end. src/main.tests runs the whole worker against fake services, with lost and late calls, kills, power cuts, a full disk, damaged and reissued files and a second worker, and checks every number in every snapshot that's sent. test/large_county.py runs the built program on 5,000 precincts, which takes it a few seconds. It needs about 75 MB for 30 countywide contests, and about 160 MB for 500 contests with about 30 to a ballot. It also checks `--progress` against what's published, which takes under a second and about 150 MB. test/https.py runs it over https.
+Refusing an election file for its districts or splits, the wording of reasons and that they give every contest at fault, reading the listing, timeouts, pauses, stopping, and that results get published in the end. src/main.tests runs the whole worker against fake services, with lost and late calls, kills, power cuts, a full disk, damaged and reissued files and a second worker, and checks every number in every snapshot that's sent. test/large_county.py runs the built program on 5,000 precincts, which takes it a few seconds. It needs about 75 MB for 30 countywide contests, and about 160 MB for 500 contests with about 30 to a ballot. It also checks `--progress` against what's published, which takes under a second and about 150 MB. test/escaped_reply.py runs it on the largest snapshots, and test/https.py over https.

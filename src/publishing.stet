@@ -12,10 +12,11 @@ import ./snapshot { Snapshot }
 const max_snapshot_bytes = 256 << 20
 
 // Each snapshot has to be read back before it's replaced, so one that's too large for that would
-// stay public for good. This leaves room for the rest of the service's reply, and its spacing.
-const max_sent_bytes = max_snapshot_bytes - (6 << 20)
+// stay public for good. The service's escapes can make it six times as long, and this leaves room
+// for those, the rest of its reply and its spacing.
+const max_sent_bytes = 40 << 20
 
-pub type SentBytes = Int where it <= max_sent_bytes
+type SentBytes = Int where it <= max_sent_bytes
 
 pub type Publishing { api: web.Client, election: Id }
 
