@@ -1,5 +1,6 @@
 #!/usr/bin/env python3
-# Runs the built worker against services that use https, with each way that a server can mark the end of a reply.
+# Runs the built worker against services that use https, with each way that a server can mark the end of a reply,
+# and with a slow handshake.
 import json
 import os
 import shutil
@@ -48,7 +49,19 @@ class ClosingHandler(Handler):
         self.wfile.write(body)
 
 
-def run(handler, trust, is_done):
+class SlowHandler(Handler):
+    def setup(self):
+        time.sleep(12)  # The handshake is only answered at the first read.
+        super().setup()
+
+
+class StallingHandler(SlowHandler):
+    def do_GET(self):
+        time.sleep(12)
+        super().do_GET()
+
+
+def run(handler, trust, is_done, timeout="10s", patience=20):
     """Stops the worker once `is_done` holds of the snapshots and the log. Returns its exit code and the snapshots."""
     services = SecureServices(0)
     services.RequestHandlerClass = handler
@@ -57,10 +70,10 @@ def run(handler, trust, is_done):
 
     url = f"https://127.0.0.1:{services.server_port}"
     settings = {"COLLECTION_URL": url, "COLLECTION_TOKEN": "a", "PUBLISHING_URL": url, "PUBLISHING_TOKEN": "b"}
-    command = [os.environ["PROGRAM"], "election.json", handler.__name__, "--interval", "200ms"]
+    command = [os.environ["PROGRAM"], "election.json", handler.__name__, "--interval", "200ms", "--timeout", timeout]
     worker = subprocess.Popen(command, env=os.environ | settings | trust, stderr=open("log", "w"))
     try:
-        deadline = time.monotonic() + 20
+        deadline = time.monotonic() + patience
         while not is_done(services.snapshots, open("log").read()):
             assert worker.poll() is None and time.monotonic() < deadline, open("log").read()[-1000:]
             time.sleep(0.1)
@@ -79,3 +92,16 @@ trust = {"SSL_CERT_FILE": os.path.abspath("root.pem")}
 for handler in [Handler, ChunkingHandler, ClosingHandler]:
     code, snapshots = run(handler, trust, lambda snapshots, _: snapshots and snapshots[-1]["counted"])
     assert code == 0 and snapshots[-1]["counted"] == {"p1": 1}, handler.__name__
+
+# Each service's handshake gets as long as --timeout allows.
+_, snapshots = run(SlowHandler, trust, lambda snapshots, _: snapshots and snapshots[-1]["counted"], "2m", patience=60)
+assert snapshots[-1]["counted"] == {"p1": 1}
+
+
+def have_both_failed(_, log):
+    return "can't list" in log and "can't publish" in log
+
+
+# The timeout still bounds the handshake, and the handshake and the answer together.
+assert run(StallingHandler, trust, have_both_failed, "2s", patience=9) == (1, [])
+assert run(StallingHandler, trust, have_both_failed, "14s", patience=23) == (1, [])
