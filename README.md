@@ -24,7 +24,7 @@ A contest is countywide unless it has a list such as `"precincts": ["north", "so
 |-|-|-|
 | `--downloads N` | 8 | How many files to fetch at once, up to 500 |
 | `--interval TIME` | 5s | How often to look for new results, and to publish any change |
-| `--timeout TIME` | 10s | How long a whole call may take before it's given up and tried again later |
+| `--timeout TIME` | 10s | How long a whole call may take before it's given up and tried again later. An https handshake may take as long as this allows, up to 25 s |
 | `--progress` | | Print how far each contest's count has got, and exit (see below) |
 
 It logs to standard error, and runs until Ctrl-C or SIGTERM, since a correction can always come. Then it drops unfinished downloads, and takes up to 5 s to publish what it has. It exits with 0 if that worked, 1 if the published totals may be behind, and 2 if it couldn't start. Run the same command again to pick up the work, even after a crash.

@@ -3,6 +3,7 @@ import error
 import json { Json }
 import web
 import ./election { Election, Id }
+import ./pacing
 import ./results { FileId, Revision }
 
 // This is room for two million entries. With no limit, a wrong Content-Length could end the worker.
@@ -20,7 +21,7 @@ data ListingBody is Json { results: List<json.RawJson> }
 
 pub fn Collection.from_env(election: Id, timeout: Duration) -> Collection {
   api = web.from_env(url: "COLLECTION_URL", bearer: "COLLECTION_TOKEN")
-  Collection { api: web.Client { ..api, timeout }, election }
+  Collection { api: pacing.with_timeout(api, timeout), election }
 }
 
 // Finds the highest revision that the service has for each expected precinct. If that's listed with

@@ -5,6 +5,7 @@ import error
 import json { Json }
 import web
 import ./election { Id }
+import ./pacing
 import ./snapshot { Snapshot }
 
 // The largest counties need under 1 MB, unless thousands of reasons each name hundreds of contests.
@@ -25,7 +26,7 @@ pub data Published is Json { sequence: Sequence, snapshot: Snapshot }
 
 pub fn Publishing.from_env(election: Id, timeout: Duration) -> Publishing {
   api = web.from_env(url: "PUBLISHING_URL", bearer: "PUBLISHING_TOKEN")
-  Publishing { api: web.Client { ..api, timeout }, election }
+  Publishing { api: pacing.with_timeout(api, timeout), election }
 }
 
 // Returns none if nothing has been published.
