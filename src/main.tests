@@ -1103,6 +1103,44 @@ test "--progress refuses a folder that doesn't exist" {
   })
 }
 
+test "--progress refuses the election's own folder, and suggests its parent" {
+  upload = each(sound("p1", 1, 10), unsound("p2", 1, 10))
+  folder = each("state/e1", "state/e1/")
+  with_saved(election_file, [upload], () => {
+    expect run_command("election.json {folder} --progress") == CommandResult {
+      exit_code: 2,
+      stderr: "precincts: \"{folder}\" looks like the election's own folder, "
+        + "so try its parent, \"state\"\n",
+    }
+  })
+}
+
+test "--progress ignores a saved result that lies beside the election's folder" {
+  with_saved(election_file, [sound("p2", 1, 4)], () => {
+    write_file(sound("p1", 1, 10).saved_as().replace("/e1/", "/"), sound("p1", 1, 10).file())
+    expect run_progress()
+      == printed(["Mayor: 33% counted, 10 ballots", "Levy: 33% counted, 10 ballots"])
+  })
+}
+
+test "--progress doesn't take other files for a sign of the election's own folder" {
+  with_saved(election_file, [], () => {
+    write_file(sound("p9", 1, 10).saved_as().replace("/e1/", "/"), sound("p9", 1, 10).file())
+    write_file("state/p1.1.json", sound("p1", 1, 10).file())
+    expect run_progress()
+      == printed(["Mayor: 0% counted, 0 ballots", "Levy: 0% counted, 0 ballots"])
+  })
+}
+
+test "a worker that's given the election's own folder makes no such check" {
+  with_services(() => {
+    write_file(sound("p1", 1, 10).saved_as(), sound("p1", 1, 10).file())
+    Peers.add(sound("p2", 1, 200))
+    _ = start_command("election.json state/e1")
+    expect_public("p2@1 Ada=200")
+  })
+}
+
 test "--progress refuses a faulty election file as the worker does" {
   faulty = wards_file.replace(`"south/b", "harbor"`, `"south/b", "harbor", "ridge"`)
   with_saved(faulty, [north(), south(1, 90, 60)], () => {
