@@ -67,6 +67,15 @@ pub fn Archive.peek(parent: Path, expected: Election) -> Tally {
     }
   }
 
+  // It never gives a count while it passes over results in a folder that it has listed.
+  claim if succeeds {
+    every io.list_names(path) returned listed {
+      path == Archive.under(parent, expected).folder
+        or listed.has(expected.id)
+        or not listed.any(name => is_result_of(expected, name))
+    }
+  }
+
   saved = Archive.under(parent, expected)
   names = io.list_names(saved.folder) catch io.Error { reason: :missing, .. } {
     // This fails if the parent is missing too.
@@ -146,4 +155,8 @@ fn parse_name(name: Str) -> FileId? {
   [precinct, digits, sha256, _] = name.split('.').list() else return none
   id = FileId { precinct, revision: try Revision.of(try digits.to_int()), sha256 }
   if name == file_name(id) and codec.from_hex(sha256)?.size == 32 { id } else { none }
+}
+
+fn is_result_of(expected: Election, name: Str) -> Bool {
+  parse_name(name) is some(id) and expected.precincts.any(precinct => precinct == id.precinct)
 }
