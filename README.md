@@ -39,7 +39,7 @@ It logs to standard error, and runs until Ctrl-C or SIGTERM, since a correction 
 
 The percentage is the contest's counted precincts out of those that vote in it. It's rounded to the nearest whole number, with a half going up, but **stays at 99% until the last precinct is counted.** The ballots are the contest's own.
 
-It counts what a worker starting on that folder would, so it leaves out a precinct that's quarantined, or whose newest file is damaged. It names that file on standard error, and still exits with 0. If the folder has nothing for this election, every contest reads `0% counted, 0 ballots`. If the folder doesn't exist, or the election file is faulty, it says so, prints no contests and exits with 2.
+It counts what a worker starting on that folder would, so it leaves out a precinct that's quarantined, or whose newest file is damaged. It names that file on standard error, and still exits with 0. If the folder has nothing for this election, every contest reads `0% counted, 0 ballots`. If the folder doesn't exist, or the election file is faulty, it says so, prints no contests and exits with 2. It does the same, and suggests the parent, if it seems to have been given `data/ELECTION` in place of `data`: a folder that has no folder for this election, but itself holds a file named as an expected precinct's saved result. The worker makes no such check.
 
 ## The services
 Each call has its service's token in `Authorization: Bearer`, and each path begins with `/elections/ID`.
@@ -113,7 +113,7 @@ A try at publishing fails only if it would break those rules, or the fetch or th
 
 **Taking turns** (rule 6, src/schedule.stet). When the download queue is asked for work, it hands out a file whenever one is due and that revision isn't being fetched: an untried one, or else the one that's longest overdue. When it's told of a failure, it puts off only that file, for at most 30 s, or a longer wait that it's given. How the worker uses the queue is only tested: adding each needed file, reporting each download's end, passing on the wait that the service asked for, and how long a download keeps others waiting.
 
-**`--progress`** (rules 8, 9 and 10, src/main.stet, src/archive.stet and src/progress.stet). It makes no call, and creates, changes or removes no file or folder. It counts the folder's files with the same code that restores a worker's count, and its totals are right for that count, as in "What's published". A percentage is rounded as described above, and is 100 just when all of the contest's precincts are counted. Putting the right numbers and words on each line, and that it agrees with a worker started on the same folder, are only tested.
+**`--progress`** (rules 8, 9 and 10, src/main.stet, src/archive.stet and src/progress.stet). It makes no call, and creates, changes or removes no file or folder. It counts the folder's files with the same code that restores a worker's count, and its totals are right for that count, as in "What's published". It gives no count for a folder that holds this election's results in place of a folder for them, though telling such a file by its name is only tested. A percentage is rounded as described above, and is 100 just when all of the contest's precincts are counted. Putting the right numbers and words on each line, and that it agrees with a worker started on the same folder, are only tested.
 
 ## What's checked as it runs
 - The election lists no precinct, contest or choice twice.

@@ -11,6 +11,9 @@ import ./tally { Tally }
 
 pub type Archive { folder: Path }
 
+// FOLDER/ELECTION seems to have been given in place of FOLDER.
+pub data GivenOwnFolder {}
+
 fn Archive.under(parent: Path, expected: Election) -> Archive {
   Archive { folder: "{parent}/{expected.id}" }
 }
@@ -78,8 +81,11 @@ pub fn Archive.peek(parent: Path, expected: Election) -> Tally {
 
   saved = Archive.under(parent, expected)
   names = io.list_names(saved.folder) catch io.Error { reason: :missing, .. } {
-    // This fails if the parent is missing too.
-    if not io.list_names(parent).has(expected.id) { return Tally(expected) }
+    in_parent = io.list_names(parent)  // This fails if the parent is missing too.
+    if not in_parent.has(expected.id) {
+      if in_parent.any(name => is_result_of(expected, name)) { fail GivenOwnFolder {} }
+      return Tally(expected)
+    }
 
     io.list_names(saved.folder)  // A worker has just made it, or else it's a broken link.
   }

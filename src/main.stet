@@ -8,7 +8,7 @@ import io
 import settings
 import sockets
 import tasks
-import ./archive { Archive }
+import ./archive { Archive, GivenOwnFolder }
 import ./collection { Collection }
 import ./county { County }
 import ./election { Election }
@@ -71,7 +71,14 @@ fn run(options: Options) -> u8 {
 
   if not options.progress { return run_worker(options, expected) }
 
-  print_progress(options.folder.path(), expected)
+  print_progress(options.folder.path(), expected) catch GivenOwnFolder(_) {
+    (given, parent) = (options.folder.text(), options.folder.setting().parent_folder())
+    return io.report(
+      2,
+      "precincts: {given} looks like the election's own folder, so try its parent, {parent}",
+    )
+  }
+
   0
 }
 

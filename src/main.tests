@@ -1109,8 +1109,7 @@ test "--progress refuses the election's own folder, and suggests its parent" {
   with_saved(election_file, [upload], () => {
     expect run_command("election.json {folder} --progress") == CommandResult {
       exit_code: 2,
-      stderr: "precincts: \"{folder}\" looks like the election's own folder, "
-        + "so try its parent, \"state\"\n",
+      stderr: "precincts: {folder} looks like the election's own folder, so try its parent, state\n",
     }
   })
 }
