@@ -1037,6 +1037,15 @@ test "--progress doesn't count a quarantined precinct, even by an earlier revisi
   })
 }
 
+test "--progress doesn't count a precinct with a bad count, even by an earlier revision" {
+  text = sound_file("p1", 2, 10).replace(`"Ada": 10, "Ben": 3`, `"Ada": -1, "Ben": 14`)
+  uploads = [sound("p1", 1, 10), Upload { precinct: "p1", revision: 2, text }, sound("p2", 1, 4)]
+  with_saved(election_file, uploads, () => {
+    expect run_progress()
+      == printed(["Mayor: 33% counted, 10 ballots", "Levy: 33% counted, 10 ballots"])
+  })
+}
+
 test "--progress counts the highest revision, whatever the other options are" {
   options = each("", "--downloads 2", "--interval 1h --timeout 1ms")
   text = ward_file("harbor", 1, 1200, [mayor([500, 700, 0, 0]), ward_2([640, 550, 9, 1])])

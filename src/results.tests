@@ -48,14 +48,60 @@ test "a misfiled result isn't counted" {
     == "the file is marked as another precinct or revision"
 }
 
+const count_rule = "must be a whole number from 0 to 4294967295"
+
 test "odd numbers can't make a contest add up" {
-  replacement = each(
-    `"Ada": 14, "Ben": -1`,
-    `"Ada": 9.5, "Ben": 3.5`,
-    `"Ada": 4294967306, "Ben": 3`,
-    `"Ada": 99, "Ada": 10, "Ben": 3`,
+  (replacement, choice) = each(
+    (`"Ada": 14, "Ben": -1`, "Ben"),
+    (`"Ada": 9.5, "Ben": 3.5`, "Ada"),
+    (`"Ada": 4294967306, "Ben": 3`, "Ada"),
   )
-  expect verdict_with(`"Ada": 10, "Ben": 3`, replacement).starts_with("the file can't be read: ")
+  expect verdict_with(`"Ada": 10, "Ben": 3`, replacement) == "Mayor: {choice} {count_rule}"
+}
+
+test "a bad count is named with its contest, and doesn't hide another contest's fault" {
+  file = ward_file("p1", 1, 100, [
+    `"Mayor": {"votes": {"Ada": -1, "Ben": 101}, "blank": 0, "spoiled": 0}`,
+    `"Levy": {"votes": {"Yes": 50, "No": 45}, "blank": 0, "spoiled": 0}`,
+  ])
+  expect verdict(file)
+    == "Mayor: Ada must be a whole number from 0 to 4294967295; "
+      + "Levy: 95 votes + 0 blank + 0 spoiled = 95, but 100 ballots were cast"
+}
+
+test "a contest that's misshapen is named" {
+  expect verdict_with(`"blank": 2, `, "") == "Mayor: blank is left out"
+  expect verdict_with(`"spoiled": 1`, `"spoiled": null`) == "Mayor: spoiled {count_rule}"
+  expect verdict_with(`"blank": 2`, `"blank": 2, "late": 0`)
+    == "Mayor: the contest has a field other than votes, blank and spoiled"
+  expect verdict_with(`{"Ada": 10, "Ben": 3}`, each("[10, 3]", "null", `{"\ud800": 13}`))
+    == "Mayor: the contest must be an object, with an object of votes by choice"
+}
+
+test "broken JSON, a repeated name or a fault outside the contests is given alone" {
+  (part, slip, reason) = each(
+    (`"Ben": 3`, `"Ben": 3,`, "the file can't be read: must be JSON"),
+    (`"Ben": 3`, `"Ben": 3, "Ben": 3`, "the file can't be read: "),
+    (`"Yes": 2`, `"Yes": 2, "Yes": 2`, "the file can't be read: "),
+    (`"Levy"`, `"Mayor"`, `the file can't be read: "contests.*, line 6": appears twice`),
+    (`"ballots_cast": 16`, `"ballots_cast": -1`, `the file can't be read: "ballots_cast, line 2"`),
+    (`"revision": 1`, `"revision": 1, "sent": 1`, "the file can't be read: line 2: the name"),
+    (`"revision": 1`, `"revision": 2`, "the file is marked as another precinct or revision"),
+    (`"revision": 1`, `"revision": 1, "splits": {"a": 16}`, "the file gives parts"),
+  )
+  file = sound_file("p1", 1, ada: 10).replace(`"Ada": 10`, each(`"Ada": 10`, `"Ada": -1`))
+  found = verdict(file.replace(part, slip))
+  expect found.starts_with(reason)
+  expect not found.contains("Mayor") and not found.contains(`line 4": must be`)
+}
+
+expect verdict_with(`"Ada": 10`, `"Ada": 99, "Ada": 10`)
+  == `the file can't be read: "contests.*.votes.*, line 4": appears twice`
+
+test "a misshapen contest that isn't on the ballot is given only if no other is at fault" {
+  file = sound_file("p1", 1, ada: 10).replace(`"Mayor"`, `"Bond": -1, "Mayor"`)
+  expect verdict(file) == "the file has a contest that isn't on the ballot"
+  expect verdict(file.replace("Yes", "Aye")) == "Levy: Yes is left out"
 }
 
 expect verdict_with(`"Ada": 10, "Ben": 3`, `"Ada": 4294967295, "Ben": 14`)
