@@ -189,3 +189,104 @@ test "a contest can't be left out because its parts cast no ballots" {
   expect south_verdict(contests, `{"a": 150, "b": 0}`) == "sound"
   expect south_verdict(contests[..2], `{"a": 150, "b": 0}`) == "Ward 2: the contest is left out"
 }
+
+// ## Any mix of faults
+
+// What a file has in place of a count.
+table Slip | written: Str? {
+  absent   | none
+  negative | "-1"
+  fraction | "1.5"
+  point    | "20.0"
+  exponent | "2e1"
+  quoted   | `"20"`
+  null     | "null"
+  flag     | "true"
+  list     | "[20]"
+  huge     | "4294967296"
+}
+
+// The first choice, the second choice, blank or spoiled.
+type Place = Int where 0 <= it <= 3
+
+type Fault = slip(Place, Slip) | extra_choice | extra_field | wrong_sum | not_object | left_out
+
+fn slip_at(place: Int, faults: [Fault]) -> Slip? {
+  for fault in faults {
+    if fault is :slip(at, slip) and at == place { return slip }
+  }
+
+  none
+}
+
+// With no faults, it accounts for 80 ballots.
+fn contest_with(faults: [Fault], name: Str, counts: [Str]) -> Text? {
+  if faults.has(:left_out) { return none }
+  if faults.has(:not_object) { return "\"{name}\": 80" }
+
+  var votes = List<Text>(), fields = List<Text>()
+  for place, count in counts {
+    right = if place == 0 and faults.has(:wrong_sum) { "21" } else { "20" }
+    written = if slip_at(place, faults) is some(slip) { slip.written else continue } else { right }
+    edit members = if place < 2 { votes } else { fields }
+    members.push("\"{count}\": {written}")
+  }
+
+  if faults.has(:extra_choice) { votes.push(`"Zed": 0`) }
+  if faults.has(:extra_field) { fields.insert(0, `"late": 0`) }
+  fields.push("\"votes\": \{{votes.join(", ")}}")
+  "\"{name}\": \{{fields.join(", ")}}"
+}
+
+// The one fault that a contest gives, in the order of NOTES.md.
+fn first_fault(faults: [Fault], counts: [Str]) -> Text? {
+  if faults.has(:left_out) { return "the contest is left out" }
+  if faults.has(:not_object) {
+    return "the contest must be an object, with an object of votes by choice"
+  }
+
+  for place in 0..2 {
+    if slip_at(place, faults) is some(:absent) { return "{counts[place]} is left out" }
+  }
+
+  if faults.has(:extra_choice) { return "the file has a choice that isn't on the ballot" }
+  for place, count in counts {
+    slip = slip_at(place, faults) else continue
+    return if slip is :absent { "{count} is left out" } else { "{count} {count_rule}" }
+  }
+
+  if faults.has(:extra_field) {
+    return "the contest has a field other than votes, blank and spoiled"
+  }
+
+  if not faults.has(:wrong_sum) { return none }
+
+  "41 votes + 20 blank + 20 spoiled = 81, but 80 ballots were cast"
+}
+
+type Faults = List<Fault> where it.size <= 3
+
+test "each contest gives its first fault, whatever is wrong with the others" (
+  in_mayor: Faults,
+  in_other_ward: Faults?,
+  in_own_ward: Faults,
+) {
+  var members = List<Text>(), reasons = List<Text>()
+  for (name, first, second, faults) in [
+    ("Mayor", "Ada", "Ben", in_mayor),
+    ("Ward 1", "Cy", "Di", in_other_ward else [:left_out]),
+    ("Ward 2", "Ed", "Flo", in_own_ward),
+  ] {
+    counts = [first, second, "blank", "spoiled"]
+    member = contest_with(faults, name, counts)
+    if member is some(text) { members.insert(0, text) }
+
+    if name != "Ward 1" {
+      if first_fault(faults, counts) is some(fault) { reasons.push("{name}: {fault}") }
+    } else if member is not none {
+      reasons.push("{name}: the precinct doesn't vote in this contest")
+    }
+  }
+
+  expect harbor_verdict(members) == if reasons.is_empty() { "sound" } else { reasons.join("; ") }
+}
