@@ -15,6 +15,7 @@ None.
 9. `--progress` counts just the precincts and ballots that a worker starting on that folder would.
 10. `--progress` makes no call, and creates, changes or removes no file or folder.
 11. No snapshot is sent that escaping could make too large to read back.
+12. A bad count in one contest never hides another contest's fault.
 
 ## Other rules
 ### Settled with the owner
@@ -48,7 +49,8 @@ None.
 - The worker names only the first mistake in an election file's splits and districts, and looks at the splits first. A contest's `"precincts": null` is refused, and doesn't mean the whole county.
 - A contest may list every part of a precinct in place of the precinct.
 - An unsplit precinct's file may have `"splits": {}`, since that gives no parts.
-- A reason gives one fault for each contest: the first of a contest that's left out or not voted in, a choice that's left out, an extra choice and a wrong sum.
+- A reason gives one fault for each contest: the first of a contest that's left out or not voted in, a choice that's left out, an extra choice, a count that's refused or left out (the choices in the election file's order, then blank, then spoiled), an extra field and a wrong sum. A contest that isn't an object, or has no object of votes, is named as such in place of its choices.
+- JSON that's nested too deeply to read counts as broken, even inside a contest.
 - `--progress` shows what's saved, which may differ from what's public. It reads only each precinct's newest file, so it doesn't name an older one that's damaged.
 - `--progress` treats a folder that can't be listed as it does a missing one: it prints no contests, names the folder and exits with 2.
 - `--progress` ignores the other options' values, but one that's invalid, such as `--downloads 0`, is still refused.

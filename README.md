@@ -60,7 +60,9 @@ A result file has just the contests that its precinct, or any part of it, votes 
       "School levy": {"votes": {"Yes": 94, "No": 50}, "blank": 10, "spoiled": 0},
       "Ward 1": {"votes": {"Cy Park": 40, "Di Reyes": 46}, "blank": 4, "spoiled": 0}}}
 
-Any fault quarantines the whole precinct. The reason says if the parts are at fault, and otherwise gives each of the election's contests that is, joined by "; ".
+Any fault quarantines the whole precinct, and **extra fields are refused,** in the file or in a contest. Broken JSON, a repeated name, or a fault outside the contests, such as in the parts, is given alone as the reason. Otherwise the reason gives one fault for each of the election's contests that has any:
+
+    Mayor: Ada Okafor must be a whole number from 0 to 4294967295; School levy: blank is left out
 
 A snapshot lists every contest, with the ballots that had it in counted precincts, how many precincts vote in it, wholly or partly, and how many of those are counted. It gives the revision of each precinct that's counted or quarantined, and the hash of its file.
 
@@ -120,4 +122,4 @@ A try at publishing fails only if it would break those rules, or the fetch or th
 - Each download has its listed hash, and each saved file that's read back has the hash in its name. It's proved that no file is counted, or quarantines its precinct, without passing that check. Working out the hash is only tested.
 
 ## What's only tested
-Refusing an election file for its districts or splits, the wording of reasons and that they give every contest at fault, reading the listing, timeouts, pauses, stopping, and that results get published in the end. src/main.tests runs the whole worker against fake services, with lost and late calls, kills, power cuts, a full disk, damaged and reissued files and a second worker, and checks every number in every snapshot that's sent. test/large_county.py runs the built program on 5,000 precincts, which takes it a few seconds. It needs about 75 MB for 30 countywide contests, and about 160 MB for 500 contests with about 30 to a ballot. It also checks `--progress` against what's published, which takes under a second and about 150 MB. test/escaped_reply.py runs it on the largest snapshots, and test/https.py over https.
+Refusing an election file for its districts or splits, the wording of reasons and that they give every contest at fault (rule 12), reading the listing, timeouts, pauses, stopping, and that results get published in the end. src/main.tests runs the whole worker against fake services, with lost and late calls, kills, power cuts, a full disk, damaged and reissued files and a second worker, and checks every number in every snapshot that's sent. test/large_county.py runs the built program on 5,000 precincts, which takes it a few seconds. It needs about 75 MB for 30 countywide contests, and about 160 MB for 500 contests with about 30 to a ballot. It also checks `--progress` against what's published, which takes under a second and about 150 MB. test/escaped_reply.py runs it on the largest snapshots, and test/https.py over https.

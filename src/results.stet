@@ -1,6 +1,6 @@
 // A precinct's result file, and the check that decides whether its votes may be counted.
 import codec
-import json { Json }
+import json { Json, RawJson }
 import sha256
 import ./election { Contest, Election, part_votes, precinct_votes }
 
@@ -16,7 +16,7 @@ pub fn FileId.of(precinct: Str, revision: Revision, file: [u8]) -> FileId {
 
 pub fn FileId.names(self, file: [u8]) -> Bool { @sha256 == codec.hex(sha256.sha256(file)) }
 
-pub data ContestFigures { votes: Map<Text, u32>, blank: u32, spoiled: u32 }
+pub data ContestFigures is Json { votes: Map<Text, u32>, blank: u32, spoiled: u32 }
 
 // One result file. It has all of a precinct's figures, even if it corrects only one.
 pub data Figures {
@@ -118,27 +118,38 @@ pub fn judge(expected: Election, precinct: Str, revision: Revision, file: [u8]) 
   }
 
   figures = json.decode_strict<Figures>(file) catch e {
-    return :unsound("the file can't be read: {e}")
+    return :unsound(why_unreadable(expected, precinct, revision, file, e))
   }
 
-  if figures.precinct != precinct or figures.revision != revision {
-    return :unsound("the file is marked as another precinct or revision")
-  }
+  if figures.precinct != precinct or figures.revision != revision { return :unsound(misfiled) }
 
   if fault(figures, expected) is some(reason) { :unsound(reason) } else { :sound(figures) }
 }
 
-fn fault(figures: Figures, expected: Election) -> Text? {
-  claim (result is none) == is_sound(figures, expected)
+const misfiled = "the file is marked as another precinct or revision"
+const not_voted_in = "the precinct doesn't vote in this contest"
+
+// `misshapen` has the file's contests that couldn't be read into `figures`.
+fn fault(figures: Figures, expected: Election, misshapen: Map<Text, RawJson> = Map()) -> Text? {
+  claim (result is none) == (misshapen.is_empty() and is_sound(figures, expected))
 
   if fault_in_parts(figures, expected) is some(reason) { return reason }
 
   // The reason gives every contest that's at fault, so that one correction can mend them all.
-  reasons = expected.contests.filter_map(contest => fault_in(figures, contest))
+  reasons = expected.contests.filter_map(contest => {
+    if misshapen.get(contest.name) is some(written) {
+      fault_in_misshapen(figures.precinct, contest, written)
+    } else {
+      fault_in(figures, contest)
+    }
+  })
+
   if not reasons.is_empty() { return reasons.join("; ") }
 
   on_ballot = expected.contests.count(contest => contest.is_voted_in(figures.precinct))
-  if figures.contests.size != on_ballot { return "the file has a contest that isn't on the ballot" }
+  if figures.contests.size != on_ballot or not misshapen.is_empty() {
+    return "the file has a contest that isn't on the ballot"
+  }
 
   none
 }
@@ -172,19 +183,17 @@ fn fault_in(figures: Figures, contest: Contest) -> Text? {
 
   if not contest.is_voted_in(figures.precinct) {
     if not figures.contests.has(contest.name) { return none }
-    return "{contest.name}: the precinct doesn't vote in this contest"
+    return "{contest.name}: {not_voted_in}"
   }
 
   found = figures.contests.get(contest.name) else return "{contest.name}: the contest is left out"
+  if fault_in_choices(found.votes, contest) is some(reason) { return reason }
+
   var votes = 0
   for at, choice in contest.choices {
     invariant votes == contest.choices[..at].sum(done => votes_in(figures, contest.name, done))
 
-    votes += found.votes.get(choice) else return "{contest.name}: {choice} is left out"
-  }
-
-  if found.votes.size != contest.choices.size {
-    return "{contest.name}: the file has a choice that isn't on the ballot"
+    votes += found.votes[choice]
   }
 
   accounted_for = votes + found.blank + found.spoiled
@@ -195,4 +204,92 @@ fn fault_in(figures: Figures, contest: Contest) -> Text? {
 
   "{contest.name}: {votes} votes + {found.blank} blank + {found.spoiled} spoiled = {accounted_for}"
     + ", but {cast} ballots were cast"
+}
+
+fn fault_in_choices<Count>(votes: Map<Text, Count>, contest: Contest) -> Text? {
+  claim (result is none)
+    == ((every choice in contest.choices { votes.has(choice) })
+      and votes.size == contest.choices.size)
+
+  for choice in contest.choices {
+    if not votes.has(choice) { return "{contest.name}: {choice} is left out" }
+  }
+
+  if votes.size == contest.choices.size { return none }
+
+  "{contest.name}: the file has a choice that isn't on the ballot"
+}
+
+// ## Files that can't be read whole
+// Such a file is always quarantined. The rest only finds the reason.
+
+// `Figures`, with each contest left as it was written.
+data Outline is Json {
+  precinct: Text,
+  revision: Revision,
+  ballots_cast: u32,
+  splits: Map<Text, u32> = Map(),
+  contests: Map<Text, RawJson>,
+}
+
+// `ContestFigures`, with each count left as it was written.
+data ContestOutline is Json { votes: Map<Text, RawJson>, blank: RawJson?, spoiled: RawJson? }
+
+// Reads each contest by itself, so that a misshapen one doesn't hide the others' faults.
+fn why_unreadable(
+  expected: Election,
+  precinct: Str,
+  revision: Revision,
+  file: [u8],
+  refusal: json.Error,
+) -> Text {
+  // Of a name that's repeated inside a contest, only this error says where it is.
+  if refusal.cause is :duplicate_name { return "the file can't be read: {refusal}" }
+
+  outline = json.decode_strict<Outline>(file) catch e { return "the file can't be read: {e}" }
+  if outline.precinct != precinct or outline.revision != revision { return misfiled }
+
+  var contests = Map<Text, ContestFigures>(), misshapen = Map<Text, RawJson>()
+  for name, written in outline.contests {
+    contests[name] = json.decode_strict<ContestFigures>(written.text()) catch _ {
+      misshapen[name] = written
+      continue
+    }
+  }
+
+  figures = Figures {
+    precinct,
+    revision,
+    ballots_cast: outline.ballots_cast,
+    splits: outline.splits,
+    contests,
+  }
+
+  fault(figures, expected, misshapen) else "the file can't be read: {refusal}"
+}
+
+// The faults rank as in `fault_in`, with a bad count or field in place of a wrong sum.
+fn fault_in_misshapen(precinct: Text, contest: Contest, written: RawJson) -> Text {
+  if not contest.is_voted_in(precinct) { return "{contest.name}: {not_voted_in}" }
+
+  found = json.decode_strict<ContestOutline>(written.text(), ignores_unknown_names: true) catch _ {
+    return "{contest.name}: the contest must be an object, with an object of votes by choice"
+  }
+
+  if fault_in_choices(found.votes, contest) is some(reason) { return reason }
+
+  reason = contest.choices.filter_map(choice => fault_in_count(choice, found.votes[choice])).first()
+    else fault_in_count("blank", found.blank)
+    else fault_in_count("spoiled", found.spoiled)
+    else "the contest has a field other than votes, blank and spoiled"
+  "{contest.name}: {reason}"
+}
+
+fn fault_in_count(name: Str, written: RawJson?) -> Text? {
+  count = written else return "{name} is left out"
+  _ = json.decode_strict<u32>(count.text()) catch _ {
+    return "{name} must be a whole number from 0 to 4294967295"
+  }
+
+  none
 }

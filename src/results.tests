@@ -84,7 +84,7 @@ test "broken JSON, a repeated name or a fault outside the contests is given alon
     (`"Ben": 3`, `"Ben": 3, "Ben": 3`, "the file can't be read: "),
     (`"Yes": 2`, `"Yes": 2, "Yes": 2`, "the file can't be read: "),
     (`"Levy"`, `"Mayor"`, `the file can't be read: "contests.*, line 6": appears twice`),
-    (`"ballots_cast": 16`, `"ballots_cast": -1`, `the file can't be read: "ballots_cast, line 2"`),
+    (`"ballots_cast": 16`, `"ballots_cast": -1`, `the file can't be read: "ballots_cast": must be`),
     (`"revision": 1`, `"revision": 1, "sent": 1`, "the file can't be read: line 2: the name"),
     (`"revision": 1`, `"revision": 2`, "the file is marked as another precinct or revision"),
     (`"revision": 1`, `"revision": 1, "splits": {"a": 16}`, "the file gives parts"),
