@@ -68,7 +68,7 @@ test "a file that has changed isn't judged, and the revision before it doesn't s
   expect restored.receive("p1", 1, sound_file("p1", 1, ada: 1)) is none
 }
 
-test "of two files with one revision number, a later run gets the one that was saved last" {
+test "of two files with one revision number, a later run gets the one that was saved first" {
   (first, second) = each((1, 2), (2, 1))
   saved = Archive.open("state", sample_election())
   for ada in [first, second] {
@@ -77,7 +77,7 @@ test "of two files with one revision number, a later run gets the one that was s
   }
 
   expect saved.restore(sample_election()).reports["p1"].sha256
-    == FileId.of("p1", 1, sound_file("p1", 1, second)).sha256
+    == FileId.of("p1", 1, sound_file("p1", 1, first)).sha256
 }
 
 test "of two files with one revision number, one that can't be looked up gives way" {

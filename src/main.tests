@@ -811,6 +811,105 @@ test "a saved file that can't be read holds up no other, and is fetched again" {
   })
 }
 
+// ## Two files under one revision, in one folder
+
+const needs_new_revision = "p1 revision 1 isn't the file that first had that number"
+
+const first_is_counted = "Mayor: 33% counted, 100 ballots\nLevy: 33% counted, 100 ballots\n"
+
+test "a worker takes the file that another has saved, in place of a second one that's listed" {
+  (first, second) = (sound("p1", 1, 94), sound("p1", 1, 24))
+  is_public = each(true, false)
+  can_be_fetched = each(true, false)
+  with_services(() => {
+    if not is_public { set_peer("publishing", :status(503)) }
+    late = start_worker()
+    wait(2s)
+    Peers.add(first)
+    early = start_worker()
+    expect logs(early, 1s, "p1 revision 1 is counted")
+
+    Peers.reissue(Upload { ..second, delay_ms: if can_be_fetched { 0 } else { 3_600_000 } })
+    expect logs(late, 5s, "p1 revision 1 is counted")
+    wait(20s)
+    for worker in [early, late] {
+      expect worker.stderr().count(needs_new_revision) == 1
+      stop(worker)
+    }
+
+    expect read_file(second.saved_as()) is none
+    expect run_progress() == CommandResult { stdout: first_is_counted }
+
+    set_peer("publishing", :ok)
+    Peers.add(sound("p2", 1, 4))
+    _ = start_worker()
+    expect_public("p1@1 p2@1 Ada=98")
+  })
+}
+
+test "a file that reaches the folder during a second one's download is the one that's taken" {
+  (first, second) = (sound("p1", 1, 94), sound("p1", 1, 24))
+  with_services(() => {
+    Peers.add(first)
+    Peers.reissue(Upload { ..second, delay_ms: 3000 })
+    worker = start_worker("--interval 1m")
+    wait(1s)
+    write_file(first.saved_as(), first.file())
+    expect logs(worker, 5s, needs_new_revision)
+    expect_public("p1@1 Ada=94", 1m)
+    expect read_file(second.saved_as()) is none and worker.stderr().count(needs_new_revision) == 1
+  })
+}
+
+test "a second file doesn't stand in for a damaged one that reaches the folder" {
+  (first, second) = (sound("p1", 1, 94), sound("p1", 1, 24))
+  with_services(() => {
+    worker = start_worker()
+    wait(1s)
+    write_file(first.saved_as(), "junk")
+    Peers.add(first)
+    Peers.reissue(second)
+    Peers.add(sound("p2", 1, 4))
+    wait(30s)
+    expect public_view() == "p2@1 Ada=4" and read_file(second.saved_as()) is none
+    expect worker.stderr().count(first.hash()) == 1
+
+    write_file(first.saved_as(), first.file())
+    expect_public("p1@1 p2@1 Ada=98")
+  })
+}
+
+test "of several files under the newest revision, the earliest stands, and all are named" {
+  uploads = [sound("p1", 1, 94), sound("p1", 1, 24), unsound("p1", 1, 44)]
+  with_services(() => {
+    for upload in uploads {
+      save_now(upload)
+      wait(1s)
+    }
+
+    Peers.add(uploads[0])
+    Peers.reissue(uploads[1])
+    run = run_progress()
+    expect run.exit_code == 0 and run.stdout == first_is_counted
+
+    worker = start_worker()
+    expect_public("p1@1 Ada=94")
+    for upload in uploads {
+      name = "p1.1.{upload.hash()}.json"
+      expect run.stderr.contains(name) and worker.stderr().contains(name)
+    }
+  })
+}
+
+test "several files under an older revision aren't named" {
+  uploads = [sound("p1", 1, 10), sound("p1", 1, 24), sound("p1", 2, 94)]
+  with_saved(election_file, uploads, () => {
+    expect run_progress() == CommandResult { stdout: first_is_counted }
+  })
+}
+
+fn save_now(upload: Upload) { write_file(upload.saved_as(), upload.file()) }
+
 // ## Districts and splits
 
 fn with_wards(scene: fn()) {
