@@ -1,6 +1,6 @@
 import file_details
 import json
-import system { FakeDisk }
+import system { FakeDisk, FileTime }
 import tasks
 import ./samples { sample_election, sound_file, unsound_file }
 
@@ -78,6 +78,39 @@ test "of two files with one revision number, a later run gets the one that was s
 
   expect saved.restore(sample_election()).reports["p1"].sha256
     == FileId.of("p1", 1, sound_file("p1", 1, first)).sha256
+}
+
+type Few = Int where 1 <= it <= 3
+
+// A file that's copied into the folder with its time. It may be damaged, and a worker may have
+// fetched it again since.
+data Copied { revision: Few, ada: Few, modified: Few, is_damaged: Bool, is_saved_again: Bool }
+
+fn Copied.file(self) -> Text { sound_file("p1", @revision, @ada) }
+
+fn Copied.id(self) -> FileId { FileId.of("p1", @revision, @file()) }
+
+test "the earliest file under the newest revision stands, then the lowest hash" (
+  drawn: List<Copied>,
+) {
+  saved = Archive.open("state", sample_election())
+  copies = Map.of(drawn, one => (one.id(), one)).values()
+  for one in copies {
+    io.save(saved.path(one.id()), if one.is_damaged { "junk" } else { one.file() })
+    time = FileTime.from_seconds(one.modified)
+    file_details.set_times(saved.path(one.id()), time, time)
+  }
+
+  for one in copies {
+    if one.is_saved_again { saved.save(one.id(), one.file()) }
+  }
+
+  standing = copies.min_by(one => (-one.revision, one.modified, one.id().sha256)) else return
+  for found in [Archive.peek("state", sample_election()), saved.restore(sample_election())] {
+    expect found.reports["p1"].sha256 == standing.id().sha256
+    expect (found.reports["p1"].verdict is none)
+      == (standing.is_damaged and not standing.is_saved_again)
+  }
 }
 
 test "of two files with one revision number, one that can't be looked up gives way" {

@@ -188,6 +188,9 @@ fn Services.reissue(edit self, take upload: Upload) {
   @uploads.push(upload)
 }
 
+// Makes this the file that snapshots are checked against, when workers have raced to save one.
+fn Services.settle_on(edit self, take upload: Upload) { @withdrawn.insert(0, upload) }
+
 with Peers = Services {}
 
 fn sound(precinct: Str, revision: Int, ada: Int) -> Upload {
@@ -1412,5 +1415,95 @@ test "two workers can run at once, in the same folder or not, while calls fail" 
     expect_public("p1@2 p2@2! Ada=20", 1m)
     wait(35s)  // A call that failed may still take effect in this time.
     expect public_view() == "p1@2 p2@2! Ada=20"
+  })
+}
+
+// ## Workers that race to save a revision
+// Nothing is published until the race is over, since only the folder can say who won.
+
+// The one file that's saved as revision 1 of p1, if any is.
+fn winner() -> Upload? {
+  rivals = [1, 2, 3].map(ada => sound("p1", 1, ada))
+  saved = rivals.filter(one => read_file(one.saved_as()) is not none)
+  expect saved.size <= 1
+  saved.first()
+}
+
+// The fake checks each snapshot that's sent, and a worker that has another file is held back.
+fn expect_all_to_count(first: Upload, workers: [HostProcess]) {
+  Peers.settle_on(first)
+  set_peer("publishing", :ok)
+  expect_public("p1@1 Ada={first.ada}", 1m)
+  later = start_worker()
+  wait(10s)
+  for worker in workers {
+    expect not worker.stderr().contains("is public with another file")
+  }
+
+  expect not later.stderr().contains("can't")
+  expect run_progress().stdout.starts_with("Mayor: 33% counted, {first.ada + 6} ballots")
+}
+
+fn race_two_downloads() -> List<HostProcess> {
+  Peers.reissue(Upload { ..sound("p1", 1, 1), delay_ms: 2000 })
+  one = start_worker("--interval 3s")
+  wait(1s)
+  Peers.reissue(Upload { ..sound("p1", 1, 2), delay_ms: 1000 })
+  other = start_worker("--interval 3s")
+  wait(2s)
+  [one, other]
+}
+
+test "if two workers get different files at the same instant, both count the same one" {
+  with_services(() => {
+    set_peer("publishing", :down)
+    set_disk_fault(:slow(20ms))
+    workers = simulate(only: [], () => race_two_downloads())
+    wait(10s)
+    expect_all_to_count(winner() else panic("one of them has saved its file"), workers)
+  })
+}
+
+test "whatever fails, two workers that get different files save only one" {
+  with_services(() => {
+    set_peer("publishing", :down, optional: true)
+    simulate(() => {
+      for worker in race_two_downloads() { stop(worker) }
+    })
+
+    last = start_worker()
+    wait(10s)
+    expect_all_to_count(winner() else panic("some run has saved a file"), [last])
+  })
+}
+
+type Few = Int where 1 <= it <= 3
+type Step = reissue(ada: Few, seconds: Few) | start | kill | pause(seconds: Few)
+type Steps = List<Step> where it.size <= 10
+
+test "however files are reissued and workers come and go, the first to be saved stands" (
+  steps: Steps,
+) {
+  with_services(() => {
+    set_peer("publishing", :down, optional: true)
+    var workers: List<HostProcess> = [start_worker(), start_worker("--interval 2s")]
+    var first: Upload? = none
+    wait(1s)  // They then see the first file at different times.
+    for step in [Step.reissue(1, 1)] + steps {
+      match step {
+        :reissue(ada, seconds) =>
+          Peers.reissue(Upload { ..sound("p1", 1, ada), delay_ms: 1000 * (seconds - 1) })
+        :start => workers.push(start_worker("--interval 3s"))
+        :kill => if workers.size > 1 { workers.remove(0).signal(:kill) }
+        :pause(seconds) => wait(1s * seconds)
+      }
+
+      wait(100ms)
+      first = first else winner()
+    }
+
+    wait(15s)
+    expect first is none or first?.ada == winner()?.ada
+    expect_all_to_count(winner() else panic("some worker has saved a file"), workers)
   })
 }
