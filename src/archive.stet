@@ -3,6 +3,7 @@
 // has a file of its own, so the order of saves doesn't matter, and nor does a second worker in the
 // same folder. The hash is in the name so that it's saved in the same step as the file.
 import codec
+import file_details
 import io
 import system { FileTime }
 import ./election { Election }
@@ -24,13 +25,42 @@ pub fn Archive.open(parent: Path, expected: Election) -> Archive {
   saved
 }
 
+// A file that's there already keeps its time, since that says whether it came first.
 pub fn Archive.save(self, id: FileId, file: [u8]) {
   // Once this has returned, a power cut can't lose the file.
   claim if succeeds {
-    any io.save(path, saved, durable) returned _ { path == @path(id) and saved == file and durable }
+    (any io.save(path, saved, durable) returned _ {
+      saved == file and durable and (path == @path(id) or is_renamed(path, @path(id)))
+    }) or (Archive.read(_, id) returned file and Archive.sync(_, id) returned _)
   }
 
-  io.save(@path(id), file)
+  stat = io.stat(@path(id)) else {
+    io.save(@path(id), file)
+    return
+  }
+
+  is_intact = (@read(id) == file) catch _ { false }
+  if is_intact { return @sync(id) }
+
+  draft: Path = "{@folder}/.{file_name(id)}.new"
+  io.save(draft, file)
+  file_details.set_times(draft, stat.modified, stat.modified)
+  io.rename(draft, @path(id))
+}
+
+spec fn is_renamed(draft: Path, path: Path) -> Bool {
+  any io.rename(from, to, durable) returned _ { from == draft and to == path and durable }
+}
+
+// Whoever put the file there may not have synced it.
+fn Archive.sync(self, id: FileId) {
+  claim if succeeds {
+    (any io.sync(path) returned _ { path == @path(id) })
+      and (any io.sync(path) returned _ { path == @folder })
+  }
+
+  io.sync(@path(id))
+  io.sync(@folder)
 }
 
 // The tally that a worker starts with.
@@ -105,10 +135,17 @@ fn Archive.tally_of(self, names: [Text], expected: Election, if_damaged: LogLine
       and id.names(contents)
   }
 
-  newest = @newest_of(names)
+  found = Contents.of(names)
   var restored = Tally(expected)
   for precinct in expected.precincts {
-    id = newest.get(precinct) else continue
+    files = found.newest_of(precinct)
+    id = @first_of(files) else continue
+    for other in files {
+      if other != id {
+        Log.line("{file_name(other)} is ignored, since {file_name(id)} came first")
+      }
+    }
+
     file = @read(id) catch e {
       Log.line("a saved file can't be read, and {if_damaged}: {e}")
       restored.note_damaged(id)
@@ -126,33 +163,43 @@ fn Archive.tally_of(self, names: [Text], expected: Election, if_damaged: LogLine
   restored
 }
 
-fn Archive.newest_of(self, names: [Text]) -> Map<Text, FileId> {
-  var newest = Map<Text, FileId>()
-  for name in names {
-    id = parse_name(name) else continue
-    if newest.get(id.precinct) is some(other) and @is_older(id, other) { continue }
-    newest[id.precinct] = id
-  }
+// Which of the files under one revision stands: the earliest modified, and then the lowest hash.
+// One that can't be looked up gives way to one that can.
+fn Archive.first_of(self, files: [FileId]) -> FileId? {
+  if files.size < 2 { return files.first() }
 
-  newest
-}
-
-// A save that fails may still leave its file. If another then took its revision number, the later
-// one is the one that was counted.
-fn Archive.is_older(self, id: FileId, other: FileId) -> Bool {
-  if id.revision != other.revision { return id.revision < other.revision }
-  @saved_at(id) < @saved_at(other)
-}
-
-// A file that can't be looked up gives way to one that can.
-fn Archive.saved_at(self, id: FileId) -> FileTime {
-  stat = io.stat(@path(id)) catch _ { none }
-  stat?.modified else FileTime.from_seconds(0)
+  files.min_by(id => {
+    stat = io.stat(@path(id)) catch _ { none }
+    (stat is none, stat?.modified else FileTime.from_seconds(0), id.sha256[..])
+  })
 }
 
 fn Archive.read(self, id: FileId) -> List<u8> { io.read(@path(id)) }
 
 fn Archive.path(self, id: FileId) -> Path { "{@folder}/{file_name(id)}" }
+
+// The files that one listing of the folder found, by precinct.
+type Contents { files: Map<Text, List<FileId>> }
+
+fn Contents.of(names: [Text]) -> Contents {
+  var files = Map<Text, List<FileId>>()
+  for name in names {
+    id = parse_name(name) else continue
+    files.get_or_insert(id.precinct, []).push(id)
+  }
+
+  Contents { files }
+}
+
+fn Contents.under(self, precinct: Str, revision: Revision) -> List<FileId> {
+  files = @files.get(precinct) else return []
+  files.filter(id => id.revision == revision)
+}
+
+fn Contents.newest_of(self, precinct: Str) -> List<FileId> {
+  newest = @files.get(precinct)?.max_by(id => id.revision) else return []
+  @under(precinct, newest.revision)
+}
 
 fn file_name(id: FileId) -> Text { "{id.precinct}.{id.revision}.{id.sha256}.json" }
 
