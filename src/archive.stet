@@ -52,6 +52,25 @@ spec fn is_renamed(draft: Path, path: Path) -> Bool {
   any io.rename(from, to, durable) returned _ { from == draft and to == path and durable }
 }
 
+// Reads a file that this run didn't save, such as another worker's.
+pub fn Archive.recover(self, id: FileId) -> List<u8> {
+  claim if succeeds { id.names(result) and Archive.sync(_, id) returned _ }
+
+  file = @read(id)
+  if not id.names(file) { fail io.error(@path(id), :changed) }
+
+  @sync(id)
+  file
+}
+
+pub fn Archive.list(self) -> Contents { Contents.of(io.list_names(@folder)) }
+
+// The file that stands under this one's revision, if it's another.
+pub fn Archive.rival_of(self, id: FileId, found: Contents) -> FileId? {
+  first = try @first_of(found.under(id.precinct, id.revision))
+  if first == id { none } else { first }
+}
+
 // Whoever put the file there may not have synced it.
 fn Archive.sync(self, id: FileId) {
   claim if succeeds {
@@ -179,7 +198,7 @@ fn Archive.read(self, id: FileId) -> List<u8> { io.read(@path(id)) }
 fn Archive.path(self, id: FileId) -> Path { "{@folder}/{file_name(id)}" }
 
 // The files that one listing of the folder found, by precinct.
-type Contents { files: Map<Text, List<FileId>> }
+pub type Contents { files: Map<Text, List<FileId>> }
 
 fn Contents.of(names: [Text]) -> Contents {
   var files = Map<Text, List<FileId>>()

@@ -13,11 +13,17 @@ pub data Importer { expected: Election, source: Collection, saved: Archive }
 
 shared port Downloads = Schedule { plan, start, finish, retry_later }
 
+shared port Warnings = Warned { add }
+
+type Warned { problems: Set<Text> = Set() }
+
+fn Warned.add(edit self, problem: Text) -> Bool { @problems.add(problem) }
+
 const planned = tasks.Notify.new()
 
 // Runs until it's canceled.
 pub fn Importer.run(self, downloads: Size, interval: Duration) {
-  with Downloads = Schedule() {
+  with Downloads = Schedule(), Warnings = Warned {} {
     _ = tasks.all(
       () => @keep_listing(interval),
       () => tasks.each_index(downloads, _ => @keep_downloading()),
@@ -26,10 +32,9 @@ pub fn Importer.run(self, downloads: Size, interval: Duration) {
 }
 
 fn Importer.keep_listing(self, interval: Duration) {
-  var warned = Set<Text>()
   loop {
     var pause = interval
-    @plan_downloads(edit warned) catch e {
+    @plan_downloads() catch e {
       if tasks.is_canceled() { return }
       Log.line("can't list the results, and will try again: {e}")
       pause = pacing.after_failure(e, interval)
@@ -39,29 +44,62 @@ fn Importer.keep_listing(self, interval: Duration) {
   }
 }
 
-fn Importer.plan_downloads(self, edit warned: Set<Text>) {
+fn Importer.plan_downloads(self) {
   listing = @source.list(@expected)
-  var needed = List<FileId>(), skipped = listing.skipped
+  for problem in listing.skipped { skip(problem) }
+
+  var unseen = List<FileId>()
   for id in listing.latest {
     match County.standing(id) {
-      :needed => needed.push(id)
+      :needed => unseen.push(id)
       :held => {}
       // The service may just be lagging, but the folder may also hold a rehearsal's files.
-      :outdated =>
-        skipped.push("{id.precinct} revision {id.revision} is older than the one that's saved")
-      :conflicting => skipped.push(
-        "{id.precinct} revision {id.revision} isn't the file that first had that number"
-          + ", and has to be sent as a new revision"
-      )
+      :outdated => skip("{id.precinct} revision {id.revision} is older than the one that's saved")
+      :conflicting => skip_second(id)
     }
   }
 
-  for problem in skipped {
-    if warned.add(problem) { Log.line("skipped a listed file: {problem}") }
-  }
-
+  needed = @settle_from_folder(unseen)
   Downloads.plan(needed, Clock.monotonic())
   planned.wake_all()
+}
+
+// Gives way to any other file that the folder has under one of these revisions, and returns the
+// rest.
+fn Importer.settle_from_folder(self, files: [FileId]) -> List<FileId> {
+  if files.is_empty() { return [] }
+
+  found = @saved.list() catch _ { return copy files }  // Each save will then say what's wrong.
+  var rest = List<FileId>()
+  for id in files {
+    if @saved.rival_of(id, found) is some(first) { @give_way(id, first) } else { rest.push(id) }
+  }
+
+  rest
+}
+
+// Counts the folder's file in place of the listed one. If that fails, the next listing tries again.
+fn Importer.give_way(self, listed: FileId, first: FileId) {
+  // As with a download, only what has the right hash and is safely on disk is counted.
+  claim before County.receive(precinct, revision, contents) {
+    precinct == first.precinct
+      and revision == first.revision
+      and first.names(contents)
+      and Archive.sync(_, first) returned _
+  }
+
+  skip_second(listed)
+  if County.standing(first) is not :needed { return }
+
+  file = @saved.recover(first) catch e {
+    if not tasks.is_canceled() {
+      skip("the file that came first can't be used: {e.unquoted()}")
+    }
+
+    return
+  }
+
+  count(first, file)
 }
 
 fn Importer.keep_downloading(self) {
@@ -102,10 +140,27 @@ fn Importer.import_file(self, id: FileId) fails error.Error {
   file = @source.download(id)
   @saved.save(id, file) catch e { fail error.other("it can't be saved: {e}") }
 
+  count(id, file)
+}
+
+fn count(id: FileId, file: [u8]) {
   name: LogLine = "precinct {id.precinct} revision {id.revision}"
   match County.receive(id.precinct, id.revision, file)?.verdict {
     some(:sound(_)) => Log.line("{name} is counted")
     some(:unsound(reason)) => Log.line("{name} is quarantined: {reason}")
-    none => Log.line("{name} came after a newer one, and is ignored")
+    none => if County.standing(id) is :outdated {
+      Log.line("{name} came after a newer one, and is ignored")
+    }
   }
+}
+
+fn skip_second(id: FileId) {
+  skip(
+    "{id.precinct} revision {id.revision} isn't the file that first had that number"
+      + ", and has to be sent as a new revision"
+  )
+}
+
+fn skip(problem: Text) {
+  if Warnings.add(problem) { Log.line("skipped a listed file: {problem}") }
 }
