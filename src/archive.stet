@@ -1,7 +1,7 @@
 // The files that have been downloaded, kept as they came in
 // FOLDER/ELECTION/PRECINCT.REVISION.SHA256.json. They're all that a later run needs. Each revision
-// has a file of its own, so the order of saves doesn't matter, and nor does a second worker in the
-// same folder. The hash is in the name so that it's saved in the same step as the file.
+// has a file of its own, so the order of their saves doesn't matter. If one has several, the first
+// stands. The hash is in the name so that it's saved in the same step as the file.
 import codec
 import file_details
 import io
@@ -65,9 +65,14 @@ pub fn Archive.recover(self, id: FileId) -> List<u8> {
 
 pub fn Archive.list(self) -> Contents { Contents.of(io.list_names(@folder)) }
 
-// The file that stands under this one's revision, if it's another.
-pub fn Archive.rival_of(self, id: FileId, found: Contents) -> FileId? {
-  first = try @first_of(found.under(id.precinct, id.revision))
+// Waits for any other worker to finish saving. Returns none on a disk that has no locks.
+pub fn Archive.lock(self) -> io.Lock? {
+  io.lock("{@folder}/") catch io.Error { reason: :unsupported, .. } { none }
+}
+
+// The file that stands among those that were found under this one's revision, if it's another.
+pub fn Archive.rival_of(self, id: FileId, found: [FileId]) -> FileId? {
+  first = try @first_of(found)
   if first == id { none } else { first }
 }
 
@@ -198,7 +203,7 @@ fn Archive.read(self, id: FileId) -> List<u8> { io.read(@path(id)) }
 fn Archive.path(self, id: FileId) -> Path { "{@folder}/{file_name(id)}" }
 
 // The files that one listing of the folder found, by precinct.
-pub type Contents { files: Map<Text, List<FileId>> }
+pub type Contents { files: Map<Text, List<FileId>>, pub readonly size: Size }
 
 fn Contents.of(names: [Text]) -> Contents {
   var files = Map<Text, List<FileId>>()
@@ -207,10 +212,10 @@ fn Contents.of(names: [Text]) -> Contents {
     files.get_or_insert(id.precinct, []).push(id)
   }
 
-  Contents { files }
+  Contents { files, size: names.size }
 }
 
-fn Contents.under(self, precinct: Str, revision: Revision) -> List<FileId> {
+pub fn Contents.under(self, precinct: Str, revision: Revision) -> List<FileId> {
   files = @files.get(precinct) else return []
   files.filter(id => id.revision == revision)
 }

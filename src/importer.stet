@@ -5,6 +5,7 @@ import ./archive { Archive }
 import ./collection { Collection }
 import ./county { County }
 import ./election { Election }
+import ./lease { Lease, Saving }
 import ./pacing
 import ./results { FileId }
 import ./schedule { Schedule }
@@ -23,10 +24,11 @@ const planned = tasks.Notify.new()
 
 // Runs until it's canceled.
 pub fn Importer.run(self, downloads: Size, interval: Duration) {
-  with Downloads = Schedule(), Warnings = Warned {} {
+  with Downloads = Schedule(), Saving = Lease(), Warnings = Warned {} {
     _ = tasks.all(
       () => @keep_listing(interval),
       () => tasks.each_index(downloads, _ => @keep_downloading()),
+      () => lease.keep_lending(@saved),
     )
   }
 }
@@ -72,7 +74,10 @@ fn Importer.settle_from_folder(self, files: [FileId]) -> List<FileId> {
   found = @saved.list() catch _ { return copy files }  // Each save will then say what's wrong.
   var rest = List<FileId>()
   for id in files {
-    if @saved.rival_of(id, found) is some(first) { @give_way(id, first) } else { rest.push(id) }
+    match @saved.rival_of(id, found.under(id.precinct, id.revision)) {
+      some(first) => @give_way(id, first)
+      none => rest.push(id)
+    }
   }
 
   rest
@@ -127,20 +132,38 @@ fn Importer.keep_downloading(self) {
 fn Importer.import_file(self, id: FileId) fails error.Error {
   // Only what's safely on disk is counted, so a later run is never behind this one.
   claim before County.receive(precinct, revision, contents) {
-    precinct == id.precinct and revision == id.revision and Archive.save(_, id, contents) returned _
+    (precinct == id.precinct
+        and revision == id.revision
+        and Archive.save(_, id, contents) returned _)
+      or any Archive.recover(_, first) returned file {
+        precinct == first.precinct and revision == first.revision and file == contents
+      }
   }
 
   // Only the listed file is saved or counted, and never one that was damaged on its way.
   claim before Archive.save(_, name, contents) { name == id and id.names(contents) }
 
-  // Another file may have taken this revision since it was listed. Were both saved, a later run
-  // might count the wrong one.
+  // Another file may have taken this revision since it was listed.
   if County.standing(id) is not :needed { return }
 
   file = @source.download(id)
-  @saved.save(id, file) catch e { fail error.other("it can't be saved: {e}") }
+  rival = @save_unless_taken(id, file) catch e { fail error.other("it can't be saved: {e}") }
+  if rival is some(first) { @give_way(id, first) } else { count(id, file) }
+}
 
-  count(id, file)
+// Returns the file that has this revision already, if it's another.
+fn Importer.save_unless_taken(self, id: FileId, file: [u8]) -> FileId? {
+  // Nothing is saved beside a file that came first.
+  claim before Archive.save(_, name, _) {
+    any lease.wait_to_save(wanted) returned permit {
+      wanted == name and Archive.rival_of(_, name, permit.found) returned none
+    }
+  }
+
+  permit = lease.wait_to_save(id)
+  rival = @saved.rival_of(id, permit.found)
+  if rival is none { @saved.save(id, file) }
+  rival
 }
 
 fn count(id: FileId, file: [u8]) {

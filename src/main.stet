@@ -40,7 +40,7 @@ const last_publish_limit = 5s
 // A file is counted only as it's saved or read back from disk, and one function does all
 // publishing.
 claim never uses County.receive except [Importer.import_file, Importer.give_way, Archive.tally_of]
-claim never uses files except [files.read, io.sync, Archive.open, Archive.save]
+claim never uses files except [files.read, io.sync, Archive.open, Archive.lock, Archive.save]
 claim never uses Publishing.put except [publisher.publish]
 
 claim never uses network except [

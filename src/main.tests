@@ -882,11 +882,54 @@ test "a second file doesn't stand in for a damaged one that reaches the folder" 
   })
 }
 
+test "a file that a failed save left in the folder stands, if a second one is listed" {
+  (first, second) = (sound("p1", 1, 94), sound("p1", 1, 24))
+  with_services(() => {
+    _ = start_worker()
+    wait(1s)
+    set_disk_fault(:error_after(1))  // The file is synced, but not its name.
+    Peers.add(first)
+    wait(4500ms)
+    expect read_file(first.saved_as()) is not none
+
+    Peers.reissue(second)
+    wait(20s)
+    expect public_view() == "Ada=0"
+
+    set_disk_fault(:ok)
+    expect_public("p1@1 Ada=94")
+  })
+}
+
+test "a disk that has no locks can still be used" {
+  with_services(() => {
+    main_host().edit_disk(disk => { disk.has_flock = false })
+    Peers.add(sound("p1", 1, 10))
+    _ = start_worker()
+    expect_public("p1@1 Ada=10")
+  })
+}
+
+test "nothing is saved while the folder can't be locked or listed, and the clerk is told" {
+  with_services(() => {
+    worker = start_worker()
+    expect_public("Ada=0")
+
+    main_host().edit_disk(disk => { disk.denied = ["state/e1"] })
+    Peers.add(sound("p1", 1, 10))
+    wait(20s)
+    expect public_view() == "Ada=0" and worker.stderr().contains("it can't be saved")
+
+    main_host().edit_disk(disk => { disk.denied = [] })
+    expect_public("p1@1 Ada=10", 40s)
+  })
+}
+
 test "of several files under the newest revision, the earliest stands, and all are named" {
   uploads = [sound("p1", 1, 94), sound("p1", 1, 24), unsound("p1", 1, 44)]
   with_services(() => {
     for upload in uploads {
-      save_now(upload)
+      write_file(upload.saved_as(), upload.file())
       wait(1s)
     }
 
@@ -910,8 +953,6 @@ test "several files under an older revision aren't named" {
     expect run_progress() == CommandResult { stdout: first_is_counted }
   })
 }
-
-fn save_now(upload: Upload) { write_file(upload.saved_as(), upload.file()) }
 
 // ## Districts and splits
 
