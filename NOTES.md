@@ -16,6 +16,7 @@ None.
 10. `--progress` makes no call, and creates, changes or removes no file or folder.
 11. No snapshot is sent that escaping could make too large to read back.
 12. A bad count in one contest never hides another contest's fault.
+13. A second file under a revision never displaces the one that was saved first, in a worker, after a restart or in `--progress`.
 
 ## Other rules
 ### Settled with the owner
@@ -42,6 +43,8 @@ None.
 - Only a precinct's highest listed revision is fetched. If it's listed with several hashes, the first download that matches one is kept. Revisions can't be withdrawn: if the listing drops one or goes back, the saved one stays, so give a rehearsal its own election id or folder.
 - A listed file that's for an unexpected precinct, is older than the saved one or has an unreadable entry is skipped, and logged once.
 - A saved file that can't be read, or no longer has the hash in its name, is logged at the start, and fetched again. Until then its precinct is missing, and no earlier revision stands in for it. A file with no hash in its name is ignored.
+- If a running worker finds that the folder's own file under a listed revision is damaged, it logs that once, takes neither file, and looks again at each listing. Meanwhile the revision that it had still stands.
+- Fetching a saved file again doesn't change its modified time.
 - The election file is read at the start. Saved files are judged again then, so mending it and restarting lifts a quarantine that it caused.
 - A worker that has an older revision of some precinct than the public does, as after its folder is lost or a saved file is damaged, publishes nothing until it has caught up. It logs which precinct it's waiting for.
 - Two workers may run at once, but need the same election file. Otherwise one is held back, or each keeps replacing the other's snapshot.

@@ -29,6 +29,16 @@ A contest is countywide unless it has a list such as `"precincts": ["north", "so
 
 It logs to standard error, and runs until Ctrl-C or SIGTERM, since a correction can always come. Then it drops unfinished downloads, and takes up to 5 s to publish what it has. It exits with 0 if that worked, 1 if the published totals may be behind, and 2 if it couldn't start. Run the same command again to pick up the work, even after a crash.
 
+## Two files under one revision
+**The file that was saved first stands.** If the folder already has another file under a listed revision, such as one that a second worker saved, the worker takes that file, and logs that the listed one has to be sent as a new revision. If the folder still has several under a precinct's newest revision, as after a backup is copied back, the earliest modified stands, and on a tie the lowest hash. A starting worker and `--progress` name them all on standard error, and go on.
+
+This rule has limits:
+- It goes by the files' times, so copy a backup with a command that keeps them, such as `cp -p`. Editing or touching a file, or a wrong clock, can change which is first. A file whose time can't be looked up comes last.
+- A running worker keeps the file that it has counted, and may miss one that's copied in just as it saves. So stop the workers before you copy files in.
+- Workers take turns to save by locking the folder. On a disk with no locks, or a network disk that several machines share, two may each save a file at the same moment. A worker that's suspended while it's saving holds up the others' saves until it's resumed or ended.
+- If the first file is damaged, no other stands in for it.
+- If the file that stands isn't the one that's public, the worker publishes nothing, and logs the precinct. Remove the wrong file and restart, or have the precinct send a new revision.
+
 ## How far the count has got
 `--progress` reads the election file and the folder, prints a line for each contest in the election file's order, and exits with 0. It needs none of the services' settings, changes nothing, and may be run while a worker is using the folder. The other options have no effect on it.
 
@@ -95,7 +105,9 @@ The rules are numbered as in [NOTES.md](NOTES.md). Each item says where its proo
 
 Refusing an election file whose split has a part twice is only tested.
 
-**Corrections** (rules 1 and 2, src/tally.stet). A newer revision replaces all of its precinct's figures, and none of another's. Within one run, no precinct goes back to an older revision, and only a new revision changes its figures. Which saved file the next run starts from is only tested. If the folder has two files under one revision, it can pick the wrong one ([REVIEWS.md](REVIEWS.md), bug 1).
+**Corrections** (rules 1 and 2, src/tally.stet). A newer revision replaces all of its precinct's figures, and none of another's. Within one run, no precinct goes back to an older revision, and only a new revision changes its figures. Which saved file the next run starts from is only tested.
+
+**A second file** (rule 13, src/importer.stet). A download is saved only after a check has found no other file that stands under its revision. That the check sees what other workers have saved, and picks the earliest file, is only tested.
 
 **What's published** (rules 1, 3, 4, 7 and 8, src/main.stet, src/snapshot.stet and src/publishing.stet). Each snapshot that's sent shows the worker's count at one instant:
 - A precinct is counted if its latest revision to arrive was accepted. Every other expected precinct is listed as missing, with the reason.
@@ -111,7 +123,7 @@ A try at publishing fails only if it would break those rules, or the fetch or th
 
 **Reading it back** (rule 11, src/publishing.stet). Six times the size of any snapshot that's sent, and 1 MiB more, is within the limit on the reply that gives it back. That one of up to 40 MiB does get sent is only tested.
 
-**Saving** (rule 5, src/importer.stet and src/archive.stet). A download is counted only after it has been saved and synced to disk. The function that restores the count for a later run syncs the folder too, and an unreadable file doesn't stop it. That a starting worker takes its count from that function, and that it finds the right files, are only tested.
+**Saving** (rule 5, src/importer.stet and src/archive.stet). A download, or the folder's file that's taken in its place, is counted only after it has been synced to disk. The function that restores the count for a later run syncs the folder too, and an unreadable file doesn't stop it. That a starting worker takes its count from that function, and that it finds the right files, are only tested.
 
 **Taking turns** (rule 6, src/schedule.stet). When the download queue is asked for work, it hands out a file whenever one is due and that revision isn't being fetched: an untried one, or else the one that's longest overdue. When it's told of a failure, it puts off only that file, for at most 30 s, or a longer wait that it's given. How the worker uses the queue is only tested: adding each needed file, reporting each download's end, passing on the wait that the service asked for, and how long a download keeps others waiting.
 
@@ -122,4 +134,4 @@ A try at publishing fails only if it would break those rules, or the fetch or th
 - Each download has its listed hash, and each saved file that's read back has the hash in its name. It's proved that no file is counted, or quarantines its precinct, without passing that check. Working out the hash is only tested.
 
 ## What's only tested
-Refusing an election file for its districts or splits, the wording of reasons and that they give every contest at fault (rule 12), reading the listing, timeouts, pauses, stopping, and that results get published in the end. src/main.tests runs the whole worker against fake services, with lost and late calls, kills, power cuts, a full disk, damaged and reissued files and a second worker, and checks every number in every snapshot that's sent. test/large_county.py runs the built program on 5,000 precincts, which takes it a few seconds. It needs about 75 MB for 30 countywide contests, and about 160 MB for 500 contests with about 30 to a ballot. It also checks `--progress` against what's published, which takes under a second and about 150 MB. test/escaped_reply.py runs it on the largest snapshots, and test/https.py over https.
+Refusing an election file for its districts or splits, the wording of reasons and that they give every contest at fault (rule 12), reading the listing, timeouts, pauses, stopping, and that results get published in the end. src/main.tests runs the whole worker against fake services, with lost and late calls, kills, power cuts, a full disk, damaged and reissued files and a second worker, and checks every number in every snapshot that's sent. test/large_county.py runs the built program on 5,000 precincts, which takes it a few seconds. It needs about 75 MB for 30 countywide contests, and about 160 MB for 500 contests with about 30 to a ballot. It also checks `--progress` against what's published, which takes under a second and about 150 MB. test/escaped_reply.py runs it on the largest snapshots, test/two_workers.py races two in one folder, and test/https.py runs it over https.

@@ -1,4 +1,5 @@
 # Reviews
+Bugs 1 to 3 below have since been fixed. So have two of the points for the owner: `--progress` on `data/ELECTION`, and the reason for a bad number.
 
 ## 2027-01-06, at 92c2655
 Two bugs, both in rare situations. Everything below was seen in the built program, against stand-in services.
