@@ -1,12 +1,12 @@
 // These tests run the real main against fake services, on a simulated disk, network and clock.
-import codec
 import json
-import sha256
 import server/scenarios {
   Behavior, CommandResult, FakeResponse, HostProcess, PeerRequest, Peers, becomes_true, checkpoint,
   main_host, peer_address, read_file, run_command, set_disk_fault, set_peer, set_peer_behavior,
   start_command, wait, write_file,
 }
+import ./end_to_end/support/model
+import ./end_to_end/support/uploads { Upload, sound, unsound }
 import ./samples {
   election_file, mayor, sound_file, unsound_file, ward_1, ward_2, ward_file, wards_file,
 }
@@ -18,36 +18,12 @@ with scenarios
 const precincts: List<Text> = ["p1", "p2", "p3"]
 const ward_precincts: List<Text> = ["north", "south", "harbor"]
 
-data Upload {
-  precinct: Text,
-  revision: Int,
-  ada: Int = 0,
-  is_sound: Bool = true,
-  text: Text? = none,                // the whole file, in place of those two
-  delay_ms: Int = 0,                 // how long its download takes
-  mishaps: List<FakeResponse> = [],  // what its next downloads get in place of the file
-}
-
-fn Upload.file(self) -> Text {
-  if @text is some(text) {
-    text
-  } else if @is_sound {
-    sound_file(@precinct, @revision, @ada)
-  } else {
-    unsound_file(@precinct, @revision, @ada)
-  }
-}
-
-fn Upload.hash(self) -> Text { codec.hex(sha256.sha256(@file())) }
-
-fn Upload.saved_as(self) -> Text { "state/e1/{@precinct}.{@revision}.{@hash()}.json" }
-
 shared type Services {
   uploads: List<Upload> = [],
   withdrawn: List<Upload> = [],  // files that were replaced under the same revision
   lists_newest_first: Bool = false,
-  has_wards: Bool = false,     // it serves the county in `wards_file`
-  snapshots: List<Text> = [],  // all that the public has been shown, in order
+  election: Text = election_file,  // the election file that snapshots are checked against
+  snapshots: List<Text> = [],      // all that the public has been shown, in order
 }
 
 Services is Peers {
@@ -80,7 +56,7 @@ fn Services.download(edit self, precinct: Str, revision: Str) -> FakeResponse {
   edit upload = @uploads.first_where(
     one => one.precinct == precinct and "{one.revision}" == revision
   ) else return FakeResponse { status: 404 }
-  upload.mishaps.pop() else FakeResponse { body: upload.file(), delay_ms: upload.delay_ms }
+  upload.mishaps.pop() else FakeResponse { body: upload.file, delay_ms: upload.delay_ms }
 }
 
 fn Services.latest(self) -> FakeResponse {
@@ -89,7 +65,7 @@ fn Services.latest(self) -> FakeResponse {
 }
 
 fn Services.accept(edit self, sequence: Str, body: Text) -> FakeResponse {
-  @check_snapshot(json.parse(body) catch e { panic("a snapshot is JSON") }) catch e { panic("{e}") }
+  model.check_snapshot(body, @election, @withdrawn + @uploads) catch e { panic("{e}") }
   if sequence != "{@snapshots.size + 1}" { return FakeResponse { status: 409 } }
 
   if @snapshots.last() is some(previous) {
@@ -101,62 +77,6 @@ fn Services.accept(edit self, sequence: Str, body: Text) -> FakeResponse {
 
   @snapshots.push(body)
   FakeResponse { status: 201 }
-}
-
-// Every snapshot in every test has to be just what the revisions that it names add up to. A
-// revision stands for the first file that had its number.
-fn Services.check_snapshot(self, sent: json.Doc) {
-  if @has_wards { return @check_ward_snapshot(sent) }
-
-  files = @withdrawn + @uploads
-  var ada = 0, count = 0
-  for name in precincts {
-    counted = sent.at("counted").at(name).opt_int()
-    reason = sent.at("missing").at(name).at("reason").opt_text()
-    expect (counted is none) != (reason is none)
-
-    revision = counted else sent.at("missing").at(name).at("revision").opt_int() else continue
-    upload = files.first_where(one => one.precinct == name and one.revision == revision)
-      else panic("the precinct never sent this revision")
-    expect sent.at("sha256").at(name).text() == upload.hash()
-    expect upload.is_sound == (counted is not none)
-    if upload.is_sound {
-      ada += upload.ada
-      count += 1
-    }
-  }
-
-  listed = sent.at("counted").entries().count() + sent.at("missing").entries().count()
-  expect sent.at("ballots_cast").int() == ada + 6 * count
-  expect sent.at("contests").item(0).at("votes").at("Ada").int() == ada
-  expect sent.at("contests").item(0).at("votes").at("Ben").int() == 3 * count
-  expect sent.at("contests").item(1).at("votes").at("No").int() == ada
-  expect sent.at("contests").item(1).at("votes").at("Yes").int() == 2 * count
-  for (at, blank, spoiled) in [(0, 2, 1), (1, 4, 0)] {
-    expect sent.at("contests").item(at).at("blank").int() == blank * count
-    expect sent.at("contests").item(at).at("spoiled").int() == spoiled * count
-    expect sent.at("contests").item(at).at("ballots_cast").int() == ada + 6 * count
-    expect sent.at("contests").item(at).at("precincts_expected").int() == listed
-    expect sent.at("contests").item(at).at("precincts_counted").int() == count
-  }
-}
-
-// Each contest has to be just what the counted files that have it add up to.
-fn Services.check_ward_snapshot(self, sent: json.Doc) {
-  files = @uploads
-    .filter(one => sent.at("counted").at(one.precinct).as_int() == one.revision)
-    .map(one => json.parse(one.file()))
-  expect files.size == sent.at("counted").entries().count()
-  expect sent.at("ballots_cast").int() == files.sum(file => file.at("ballots_cast").int())
-
-  for contest in sent.at("contests").items() {
-    name = contest.at("name").text()
-    rows = files.filter_map(file => file.at("contests").get(name).map(found => row_in(found)))
-    row = row_in(contest)
-    for at in 0..4 { expect row[at] == rows.sum(one => one[at]) }
-    expect contest.at("ballots_cast").int() == row.sum()
-    expect contest.at("precincts_counted").int() == rows.size
-  }
 }
 
 // A contest's first choice, second choice, blank and spoiled ballots.
@@ -176,7 +96,7 @@ fn Services.add(edit self, take upload: Upload) { @uploads.push(upload) }
 
 fn Services.reverse_listing(edit self) { @lists_newest_first = true }
 
-fn Services.use_wards(edit self) { @has_wards = true }
+fn Services.set_election(edit self, take file: Text) { @election = file }
 
 // Stands in for an earlier run that published this.
 fn Services.show(edit self, take snapshot: Text) { @snapshots.push(snapshot) }
@@ -192,14 +112,6 @@ fn Services.reissue(edit self, take upload: Upload) {
 fn Services.settle_on(edit self, take upload: Upload) { @withdrawn.insert(0, upload) }
 
 with Peers = Services {}
-
-fn sound(precinct: Str, revision: Int, ada: Int) -> Upload {
-  Upload { precinct, revision, ada, is_sound: true }
-}
-
-fn unsound(precinct: Str, revision: Int, ada: Int) -> Upload {
-  Upload { precinct, revision, ada, is_sound: false }
-}
 
 // ## Running the worker
 
@@ -217,6 +129,12 @@ fn with_services(scene: fn()) {
     files: [("election.json", election_file)],
     scene,
   )
+}
+
+// Replaces the election file, and checks the snapshots that follow against the new one.
+fn use_election(file: Str) {
+  write_file("election.json", file)
+  Peers.set_election(file)
 }
 
 fn start_worker(options: Str = "") -> HostProcess { start_command("election.json state {options}") }
@@ -344,7 +262,7 @@ test "it doesn't start with a mistake in its options or its election" {
       expect run_command("election.json state {option}").exit_code == 2
     }
 
-    write_file("election.json", election_file.replace("p2", "p1"))
+    use_election(election_file.replace("p2", "p1"))
     run = run_command("election.json state")
     expect run.exit_code == 2 and run.stderr.contains("lists a precinct twice")
   })
@@ -514,9 +432,10 @@ test "it says so if it stops with results unpublished, and a later run needs onl
 }
 
 test "a run that has lost its folder publishes nothing until it has caught up" {
+  report = each(sound("p2", 1, 200), unsound("p2", 1, 200))
   with_services(() => {
     Peers.add(sound("p1", 1, 10))
-    Peers.add(Upload { ..sound("p2", 1, 200), is_sound: each(true, false), delay_ms: 20_000 })
+    Peers.add(Upload { ..report, delay_ms: 20_000 })
     first = start_worker("--timeout 1m")
     wait(30s)
     first.signal(:kill)
@@ -541,7 +460,7 @@ test "a precinct that the public has can't be dropped from the election file" {
     expect_public(view)
     stop(first)
 
-    write_file("election.json", election_file.replace(`"p2", `, ""))
+    use_election(election_file.replace(`"p2", `, ""))
     since = checkpoint()
     second = start_worker()
     wait(1m)
@@ -549,7 +468,7 @@ test "a precinct that the public has can't be dropped from the election file" {
     expect second.stderr().contains("p2 has public results, but isn't in the election file")
     stop(second)
 
-    write_file("election.json", election_file)
+    use_election(election_file)
     Peers.add(sound("p2", 2, 300))
     _ = start_worker()
     expect_public("p1@1 p2@2 Ada=310")
@@ -564,7 +483,7 @@ test "a restart with a mistake in the ballot takes no counted precinct from the 
     expect_public("p1@1 Ada=10")
     stop(first)
 
-    write_file("election.json", election_file.replace(part, slip))
+    use_election(election_file.replace(part, slip))
     since = checkpoint()
     second = start_worker()
     Peers.add(sound("p2", 1, 200))
@@ -573,7 +492,7 @@ test "a restart with a mistake in the ballot takes no counted precinct from the 
     expect since.outgoing_calls("PUT").is_empty()
     expect second.stderr().contains("p1 is counted in public, but doesn't fit this election file")
 
-    write_file("election.json", election_file)
+    use_election(election_file)
     _ = start_worker()
     expect_public("p1@1 p2@1 Ada=210")
   })
@@ -597,7 +516,7 @@ test "a snapshot from before contests had their own counts is replaced once, wit
   with_services(() => {
     upload = sound("p1", 1, 10)
     Peers.add(upload)
-    write_file(upload.saved_as(), upload.file())
+    write_file(upload.saved_as(), upload.file)
     Peers.show(
       `{"ballots_cast":16,"contests":[`
         + `{"name":"Mayor","votes":{"Ada":10,"Ben":3},"blank":2,"spoiled":1},`
@@ -617,12 +536,12 @@ test "a snapshot from before contests had their own counts is replaced once, wit
 
 test "a precinct that was expected by mistake, and never reported, can be dropped" {
   with_services(() => {
-    write_file("election.json", election_file.replace(`"p3"`, `"p3", "p4"`))
+    use_election(election_file.replace(`"p3"`, `"p3", "p4"`))
     first = start_worker()
     expect becomes_true(5s, () => Peers.snapshots.any(body => body.contains("p4")))
     stop(first)
 
-    write_file("election.json", election_file)
+    use_election(election_file)
     _ = start_worker()
     wait(5s)
     expect Peers.snapshots.size == 2 and not Peers.snapshots[1].contains("p4")
@@ -758,7 +677,7 @@ fn damaged_copies() -> List<Text> {
 
 test "a saved file that was damaged is fetched again, and the public sees no change" {
   (upload, view) = each((sound("p1", 1, 10), "p1@1 Ada=10"), (unsound("p1", 1, 10), "p1@1! Ada=0"))
-  damage = each(damaged_copies().filter(file => file != upload.file()))
+  damage = each(damaged_copies().filter(file => file != upload.file))
   with_services(() => {
     Peers.add(upload)
     first = start_worker()
@@ -772,7 +691,7 @@ test "a saved file that was damaged is fetched again, and the public sees no cha
     wait(20s)
     expect since.outgoing_calls("PUT").is_empty()
     expect second.stderr().contains("has changed, and will be fetched again")
-    expect read_file(upload.saved_as()) == upload.file()
+    expect read_file(upload.saved_as()) == upload.file
 
     Peers.add(sound("p1", 2, 20))
     expect_public("p1@2 Ada=20")
@@ -784,7 +703,7 @@ test "a damaged file that was never public is missing until it's fetched, and ho
   with_services(() => {
     for upload in [sound("p1", 1, 10), sound("p2", 1, 200)] {
       Peers.add(upload)
-      write_file(upload.saved_as(), if upload.precinct == "p1" { damage } else { upload.file() })
+      write_file(upload.saved_as(), if upload.precinct == "p1" { damage } else { upload.file })
     }
 
     set_peer("collection", :down)
@@ -801,7 +720,7 @@ test "a saved file that can't be read holds up no other, and is fetched again" {
   with_services(() => {
     for upload in [sound("p1", 1, 10), sound("p1", 2, 20), sound("p2", 1, 200)] {
       Peers.add(upload)
-      write_file(upload.saved_as(), upload.file())
+      write_file(upload.saved_as(), upload.file)
     }
 
     main_host().edit_disk(disk => { disk.denied = [sound("p1", 2, 20).saved_as()] })
@@ -857,7 +776,7 @@ test "a file that reaches the folder during a second one's download is the one t
     Peers.reissue(Upload { ..second, delay_ms: 3000 })
     worker = start_worker("--interval 1m")
     wait(1s)
-    write_file(first.saved_as(), first.file())
+    write_file(first.saved_as(), first.file)
     expect logs(worker, 5s, needs_new_revision)
     expect_public("p1@1 Ada=94", 1m)
     expect read_file(second.saved_as()) is none and worker.stderr().count(needs_new_revision) == 1
@@ -877,7 +796,7 @@ test "a second file doesn't stand in for a damaged one that reaches the folder" 
     expect public_view() == "p2@1 Ada=4" and read_file(second.saved_as()) is none
     expect worker.stderr().count(first.hash()) == 1
 
-    write_file(first.saved_as(), first.file())
+    write_file(first.saved_as(), first.file)
     expect_public("p1@1 p2@1 Ada=98")
   })
 }
@@ -929,7 +848,7 @@ test "of several files under the newest revision, the earliest stands, and all a
   uploads = [sound("p1", 1, 94), sound("p1", 1, 24), unsound("p1", 1, 44)]
   with_services(() => {
     for upload in uploads {
-      write_file(upload.saved_as(), upload.file())
+      write_file(upload.saved_as(), upload.file)
       wait(1s)
     }
 
@@ -958,28 +877,27 @@ test "several files under an older revision aren't named" {
 
 fn with_wards(scene: fn()) {
   with_services(() => {
-    Peers.use_wards()
-    write_file("election.json", wards_file)
+    use_election(wards_file)
     scene()
   })
 }
 
 fn north() -> Upload {
-  text = ward_file("north", 1, 200, [mayor([110, 86, 3, 1]), ward_1([100, 90, 10, 0])])
-  Upload { precinct: "north", revision: 1, text }
+  file = ward_file("north", 1, 200, [mayor([110, 86, 3, 1]), ward_1([100, 90, 10, 0])])
+  Upload { precinct: "north", revision: 1, file }
 }
 
 // It's sound with 90 ballots in part a, and 60 in part b.
 fn south(revision: Int, a: Int, b: Int) -> Upload {
   contests = [mayor([70, 78, 2, 0]), ward_1([40, 45, 4, 1]), ward_2([35, 20, 5, 0])]
   splits = json.object().put("a", a).put("b", b).finish()
-  Upload { precinct: "south", revision, text: ward_file("south", revision, 150, contests, splits) }
+  Upload { precinct: "south", revision, file: ward_file("south", revision, 150, contests, splits) }
 }
 
 // It has Ward 1, though the election file puts harbor in Ward 2.
 fn harbor() -> Upload {
-  text = ward_file("harbor", 1, 80, [mayor([30, 50, 0, 0]), ward_1([44, 36, 0, 0])])
-  Upload { precinct: "harbor", revision: 1, text }
+  file = ward_file("harbor", 1, 80, [mayor([30, 50, 0, 0]), ward_1([44, 36, 0, 0])])
+  Upload { precinct: "harbor", revision: 1, file }
 }
 
 // The county's ballots, and a line for each contest.
@@ -1048,7 +966,7 @@ test "a night with wards: a split precinct, its corrections, and a district that
     mended = wards_file
       .replace(`"south/a"`, `"south/a", "harbor"`)
       .replace(`"south/b", "harbor"`, `"south/b"`)
-    write_file("election.json", mended)
+    use_election(mended)
     restarted = checkpoint()
     second = start_worker()
     expect_totals(harbor(), none, [
@@ -1063,7 +981,7 @@ test "a night with wards: a split precinct, its corrections, and a district that
 
     moved =
       mended.replace(`"north", "south/a"`, `"south/a"`).replace(`"south/b"`, `"south/b", "north"`)
-    write_file("election.json", moved)
+    use_election(moved)
     since = checkpoint()
     third = start_worker()
     wait(1m)
@@ -1085,12 +1003,12 @@ test "mending a split lifts the quarantine that it caused, with no new download"
   slip = each(wrong_splits())
   with_wards(() => {
     for upload in [north(), south(1, 90, 60)] { Peers.add(upload) }
-    write_file("election.json", slip)
+    use_election(slip)
     first = start_worker()
     expect logs(first, 5s, "south revision 1 is quarantined")
     stop(first)
 
-    write_file("election.json", wards_file)
+    use_election(wards_file)
     since = checkpoint()
     _ = start_worker()
     expect_totals(south(1, 90, 60), none, north_and_south)
@@ -1107,7 +1025,7 @@ test "a restart with a mistake in a split takes no counted precinct from the pub
     expect_totals(south(1, 90, 60), none, north_and_south)
     stop(first)
 
-    write_file("election.json", slip)
+    use_election(slip)
     since = checkpoint()
     second = start_worker()
     wait(1m)
@@ -1135,7 +1053,7 @@ test "it makes no call if a district or a split has a mistake, and names it" {
     (local.replace(`"south/b", `, ""), "the precinct or part south/b votes in no contest"),
   )
   with_wards(() => {
-    write_file("election.json", file)
+    use_election(file)
     since = checkpoint()
     run = run_command("election.json state")
     expect run.exit_code == 2 and run.stdout == ""
@@ -1149,7 +1067,7 @@ test "it makes no call if a district or a split has a mistake, and names it" {
 // None of the services' settings are set.
 fn with_saved(election: Str, uploads: [Upload], scene: fn()) {
   scenarios.run(main, autostart: false, files: [("election.json", election)], () => {
-    for upload in uploads { write_file(upload.saved_as(), upload.file()) }
+    for upload in uploads { write_file(upload.saved_as(), upload.file) }
     scene()
   })
 }
@@ -1181,8 +1099,8 @@ test "--progress doesn't count a quarantined precinct, even by an earlier revisi
 }
 
 test "--progress doesn't count a precinct with a bad count, even by an earlier revision" {
-  text = sound_file("p1", 2, 10).replace(`"Ada": 10, "Ben": 3`, `"Ada": -1, "Ben": 14`)
-  uploads = [sound("p1", 1, 10), Upload { precinct: "p1", revision: 2, text }, sound("p2", 1, 4)]
+  file = sound_file("p1", 2, 10).replace(`"Ada": 10, "Ben": 3`, `"Ada": -1, "Ben": 14`)
+  uploads = [sound("p1", 1, 10), Upload { precinct: "p1", revision: 2, file }, sound("p2", 1, 4)]
   with_saved(election_file, uploads, () => {
     expect run_progress()
       == printed(["Mayor: 33% counted, 10 ballots", "Levy: 33% counted, 10 ballots"])
@@ -1191,9 +1109,9 @@ test "--progress doesn't count a precinct with a bad count, even by an earlier r
 
 test "--progress counts the highest revision, whatever the other options are" {
   options = each("", "--downloads 2", "--interval 1h --timeout 1ms")
-  text = ward_file("harbor", 1, 1200, [mayor([500, 700, 0, 0]), ward_2([640, 550, 9, 1])])
+  file = ward_file("harbor", 1, 1200, [mayor([500, 700, 0, 0]), ward_2([640, 550, 9, 1])])
   uploads = [north(), south(1, 90, 60), south(9, 60, 90), south(10, 90, 60)]
-  with_saved(wards_file, uploads + [Upload { ..harbor(), text }], () => {
+  with_saved(wards_file, uploads + [Upload { ..harbor(), file }], () => {
     expect run_progress(options) == printed([
       "Mayor: 100% counted, 1550 ballots",
       "Ward 1: 100% counted, 290 ballots",
@@ -1203,11 +1121,11 @@ test "--progress counts the highest revision, whatever the other options are" {
 }
 
 test "--progress names a damaged file, and doesn't count its precinct" {
-  text = north().file().replace(`"revision": 1`, `"revision": 2`)
-  correction = Upload { precinct: "north", revision: 2, text }
+  file = north().file.replace(`"revision": 1`, `"revision": 2`)
+  correction = Upload { precinct: "north", revision: 2, file }
   with_saved(wards_file, [north(), south(1, 90, 60), correction], () => {
     if each(true, false) {
-      write_file(correction.saved_as(), text.first_bytes(40))
+      write_file(correction.saved_as(), file.first_bytes(40))
     } else {
       main_host().edit_disk(disk => { disk.denied = [correction.saved_as()] })
     }
@@ -1227,11 +1145,11 @@ test "--progress rounds a half up, and keeps the election file's order" {
   election = `{"id": "e1", "precincts": ["p1", "p2", "p3", "p4", "p5", "p6", "p7", "p8"],`
     + `"contests": [{"name": "Sheriff", "choices": ["Gus", "Hal"]}, {"name": "Levy",`
     + `"choices": ["Yes", "No"], "precincts": ["p1", "p2", "p3", "p4", "p5", "p6"]}]}`
-  text = ward_file("p1", 1, 1, [
+  file = ward_file("p1", 1, 1, [
     `"Sheriff": {"votes": {"Gus": 1, "Hal": 0}, "blank": 0, "spoiled": 0}`,
     `"Levy": {"votes": {"Yes": 0, "No": 0}, "blank": 1, "spoiled": 0}`,
   ])
-  with_saved(election, [Upload { precinct: "p1", revision: 1, text }], () => {
+  with_saved(election, [Upload { precinct: "p1", revision: 1, file }], () => {
     expect run_progress()
       == printed(["Sheriff: 13% counted, 1 ballot", "Levy: 17% counted, 1 ballot"])
   })
@@ -1239,7 +1157,7 @@ test "--progress rounds a half up, and keeps the election file's order" {
 
 test "--progress shows an empty count if the folder has only another election" {
   with_saved(wards_file, [], () => {
-    write_file(north().saved_as().replace("/e1/", "/rehearsal/"), north().file())
+    write_file(north().saved_as().replace("/e1/", "/rehearsal/"), north().file)
     expect run_progress() == printed([
       "Mayor: 0% counted, 0 ballots",
       "Ward 1: 0% counted, 0 ballots",
@@ -1268,7 +1186,7 @@ test "--progress refuses the election's own folder, and suggests its parent" {
 
 test "--progress ignores a saved result that lies beside the election's folder" {
   with_saved(election_file, [sound("p2", 1, 4)], () => {
-    write_file(sound("p1", 1, 10).saved_as().replace("/e1/", "/"), sound("p1", 1, 10).file())
+    write_file(sound("p1", 1, 10).saved_as().replace("/e1/", "/"), sound("p1", 1, 10).file)
     expect run_progress()
       == printed(["Mayor: 33% counted, 10 ballots", "Levy: 33% counted, 10 ballots"])
   })
@@ -1276,8 +1194,8 @@ test "--progress ignores a saved result that lies beside the election's folder" 
 
 test "--progress doesn't take other files for a sign of the election's own folder" {
   with_saved(election_file, [], () => {
-    write_file(sound("p9", 1, 10).saved_as().replace("/e1/", "/"), sound("p9", 1, 10).file())
-    write_file("state/p1.1.json", sound("p1", 1, 10).file())
+    write_file(sound("p9", 1, 10).saved_as().replace("/e1/", "/"), sound("p9", 1, 10).file)
+    write_file("state/p1.1.json", sound("p1", 1, 10).file)
     expect run_progress()
       == printed(["Mayor: 0% counted, 0 ballots", "Levy: 0% counted, 0 ballots"])
   })
@@ -1285,7 +1203,7 @@ test "--progress doesn't take other files for a sign of the election's own folde
 
 test "a worker that's given the election's own folder makes no such check" {
   with_services(() => {
-    write_file(sound("p1", 1, 10).saved_as(), sound("p1", 1, 10).file())
+    write_file(sound("p1", 1, 10).saved_as(), sound("p1", 1, 10).file)
     Peers.add(sound("p2", 1, 200))
     _ = start_command("election.json state/e1")
     expect_public("p2@1 Ada=200")
@@ -1306,7 +1224,7 @@ test "--progress makes no call and no change, even with the services' settings" 
   with_services(() => {
     Peers.add(sound("p1", 1, 10))
     write_file(sound("p1", 1, 10).saved_as(), "junk")
-    write_file(sound("p2", 1, 200).saved_as(), sound("p2", 1, 200).file())
+    write_file(sound("p2", 1, 200).saved_as(), sound("p2", 1, 200).file)
     write_file("other/notes.txt", "")
 
     changes = main_host().edit_disk(disk => disk.changes_tried)
@@ -1462,19 +1380,18 @@ test "two workers can run at once, in the same folder or not, while calls fail" 
 // ## Workers that race to save a revision
 // Nothing is published until the race is over, since only the folder can say who won.
 
-// The one file that's saved as revision 1 of p1, if any is.
-fn winner() -> Upload? {
-  rivals = [1, 2, 3].map(ada => sound("p1", 1, ada))
-  saved = rivals.filter(one => read_file(one.saved_as()) is not none)
+// Ada's votes in the one file that's saved as revision 1 of p1, if any is.
+fn winning_votes() -> Int? {
+  saved = [1, 2, 3].filter(ada => read_file(sound("p1", 1, ada).saved_as()) is not none)
   expect saved.size <= 1
   saved.first()
 }
 
 // The fake checks each snapshot that's sent, and a worker that has another file is held back.
-fn expect_all_to_count(first: Upload, workers: [HostProcess]) {
-  Peers.settle_on(first)
+fn expect_all_to_count(ada: Int, workers: [HostProcess]) {
+  Peers.settle_on(sound("p1", 1, ada))
   set_peer("publishing", :ok)
-  expect_public("p1@1 Ada={first.ada}", 1m)
+  expect_public("p1@1 Ada={ada}", 1m)
   later = start_worker()
   wait(10s)
   for worker in workers {
@@ -1482,7 +1399,7 @@ fn expect_all_to_count(first: Upload, workers: [HostProcess]) {
   }
 
   expect not later.stderr().contains("can't")
-  expect run_progress().stdout.starts_with("Mayor: 33% counted, {first.ada + 6} ballots")
+  expect run_progress().stdout.starts_with("Mayor: 33% counted, {ada + 6} ballots")
 }
 
 fn race_two_downloads() -> List<HostProcess> {
@@ -1501,7 +1418,7 @@ test "if two workers get different files at the same instant, both count the sam
     set_disk_fault(:slow(20ms))
     workers = simulate(only: [], () => race_two_downloads())
     wait(10s)
-    expect_all_to_count(winner() else panic("one of them has saved its file"), workers)
+    expect_all_to_count(winning_votes() else panic("one of them has saved its file"), workers)
   })
 }
 
@@ -1514,7 +1431,7 @@ test "whatever fails, two workers that get different files save only one" {
 
     last = start_worker()
     wait(10s)
-    expect_all_to_count(winner() else panic("some run has saved a file"), [last])
+    expect_all_to_count(winning_votes() else panic("some run has saved a file"), [last])
   })
 }
 
@@ -1528,7 +1445,7 @@ test "however files are reissued and workers come and go, the first to be saved 
   with_services(() => {
     set_peer("publishing", :down, optional: true)
     var workers: List<HostProcess> = [start_worker(), start_worker("--interval 2s")]
-    var first: Upload? = none
+    var first: Int? = none
     wait(1s)  // They then see the first file at different times.
     for step in [Step.reissue(1, 1)] + steps {
       match step {
@@ -1540,11 +1457,11 @@ test "however files are reissued and workers come and go, the first to be saved 
       }
 
       wait(100ms)
-      first = first else winner()
+      first = first else winning_votes()
     }
 
     wait(15s)
-    expect first is none or first?.ada == winner()?.ada
-    expect_all_to_count(winner() else panic("some worker has saved a file"), workers)
+    expect first is none or first == winning_votes()
+    expect_all_to_count(winning_votes() else panic("some worker has saved a file"), workers)
   })
 }
