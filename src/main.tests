@@ -5,112 +5,14 @@ import server/scenarios {
   main_host, peer_address, read_file, run_command, set_disk_fault, set_peer, set_peer_behavior,
   start_command, wait, write_file,
 }
-import ./end_to_end/support/model
+import ./end_to_end/support/fake_publishing { revisions_in }
+import ./end_to_end/support/services { Services }
 import ./end_to_end/support/uploads { Upload, sound, unsound }
 import ./samples {
   election_file, mayor, sound_file, unsound_file, ward_1, ward_2, ward_file, wards_file,
 }
 
 with scenarios
-
-// ## The fake services
-
-const precincts: List<Text> = ["p1", "p2", "p3"]
-const ward_precincts: List<Text> = ["north", "south", "harbor"]
-
-shared type Services {
-  uploads: List<Upload> = [],
-  withdrawn: List<Upload> = [],  // files that were replaced under the same revision
-  lists_newest_first: Bool = false,
-  election: Text = election_file,  // the election file that snapshots are checked against
-  snapshots: List<Text> = [],      // all that the public has been shown, in order
-}
-
-Services is Peers {
-  fn respond(edit self, request: PeerRequest) -> FakeResponse {
-    expect request.header("authorization") == "Bearer {request.peer}-token"
-    match request.route {
-      ["GET", "elections", "e1", "results"] => @listing()
-      ["GET", "elections", "e1", "results", precinct, revision] => @download(precinct, revision)
-      ["GET", "elections", "e1", "snapshots", "latest"] => @latest()
-      ["PUT", "elections", "e1", "snapshots", sequence] => @accept(sequence, request.body)
-      else => panic("no service has this route")
-    }
-  }
-}
-
-fn Services.listing(self) -> FakeResponse {
-  var entries = @uploads.map(upload => {
-    json.object()
-      .put("precinct", upload.precinct)
-      .put("revision", upload.revision)
-      .put("sha256", upload.hash())
-      .finish()
-  })
-
-  if @lists_newest_first { entries.reverse() }
-  FakeResponse { body: json.object().raw_list("results", entries).finish() }
-}
-
-fn Services.download(edit self, precinct: Str, revision: Str) -> FakeResponse {
-  edit upload = @uploads.first_where(
-    one => one.precinct == precinct and "{one.revision}" == revision
-  ) else return FakeResponse { status: 404 }
-  upload.mishaps.pop() else FakeResponse { body: upload.file, delay_ms: upload.delay_ms }
-}
-
-fn Services.latest(self) -> FakeResponse {
-  body = @snapshots.last() else return FakeResponse { status: 404 }
-  FakeResponse { body: "\{\"sequence\":{@snapshots.size},\"snapshot\":{body}}" }
-}
-
-fn Services.accept(edit self, sequence: Str, body: Text) -> FakeResponse {
-  model.check_snapshot(body, @election, @withdrawn + @uploads) catch e { panic("{e}") }
-  if sequence != "{@snapshots.size + 1}" { return FakeResponse { status: 409 } }
-
-  if @snapshots.last() is some(previous) {
-    expect body != previous
-    for name in precincts + ward_precincts {
-      expect revision_in(body, name) >= revision_in(previous, name)
-    }
-  }
-
-  @snapshots.push(body)
-  FakeResponse { status: 201 }
-}
-
-// A contest's first choice, second choice, blank and spoiled ballots.
-fn row_in(contest: json.Node) -> List<Int> {
-  votes = contest.at("votes").entries().map(choice => choice.value.int())
-  votes + [contest.at("blank").int(), contest.at("spoiled").int()]
-}
-
-fn revision_in(body: Str, name: Str) -> Int {
-  sent = json.parse(body) catch e { panic("a snapshot is JSON") }
-  sent.at("counted").at(name).as_int()
-    else sent.at("missing").at(name).at("revision").as_int()
-    else 0
-}
-
-fn Services.add(edit self, take upload: Upload) { @uploads.push(upload) }
-
-fn Services.reverse_listing(edit self) { @lists_newest_first = true }
-
-fn Services.set_election(edit self, take file: Text) { @election = file }
-
-// Stands in for an earlier run that published this.
-fn Services.show(edit self, take snapshot: Text) { @snapshots.push(snapshot) }
-
-// Breaks the service's promise that a file never changes.
-fn Services.reissue(edit self, take upload: Upload) {
-  @withdrawn.extend(@uploads.filter(one => one.precinct == upload.precinct))
-  @uploads.retain(one => one.precinct != upload.precinct)
-  @uploads.push(upload)
-}
-
-// Makes this the file that snapshots are checked against, when workers have raced to save one.
-fn Services.settle_on(edit self, take upload: Upload) { @withdrawn.insert(0, upload) }
-
 with Peers = Services {}
 
 // ## Running the worker
@@ -134,7 +36,7 @@ fn with_services(scene: fn()) {
 // Replaces the election file, and checks the snapshots that follow against the new one.
 fn use_election(file: Str) {
   write_file("election.json", file)
-  Peers.set_election(file)
+  Peers.election = file
 }
 
 fn start_worker(options: Str = "") -> HostProcess { start_command("election.json state {options}") }
@@ -143,12 +45,16 @@ fn logs(worker: HostProcess, limit: Duration, text: Str) -> Bool {
   becomes_true(limit, () => worker.stderr().contains(text))
 }
 
+fn latest_snapshot() -> Text {
+  Peers.publishing.snapshots.last() else panic("something has been published")
+}
+
 // What the public sees, in brief, as in "p1@2 p2@1! Ada=10", where p2 is quarantined.
 fn public_view() -> Text {
-  body = Peers.snapshots.last() else return "nothing"
+  body = Peers.publishing.snapshots.last() else return "nothing"
   sent = json.parse(body) catch e { panic("a snapshot is JSON") }
   var view = ""
-  for name in precincts {
+  for name in ["p1", "p2", "p3"] {
     if sent.at("counted").at(name).as_int() is some(n) { view += "{name}@{n} " }
     if sent.at("missing").at(name).at("revision").as_int() is some(n) { view += "{name}@{n}! " }
   }
@@ -167,7 +73,10 @@ fn expect_public(view: Str, limit: Duration = 15s) {
 
 test "it downloads each file once, saves it and says what became of it" {
   with_services(() => {
-    for upload in [sound("p1", 1, 10), unsound("p2", 1, 5), sound("p9", 1, 1)] { Peers.add(upload) }
+    for upload in [sound("p1", 1, 10), unsound("p2", 1, 5), sound("p9", 1, 1)] {
+      Peers.collection.add(upload)
+    }
+
     since = checkpoint()
     worker = start_worker("--downloads 1")
     wait(30s)
@@ -186,7 +95,10 @@ test "it downloads each file once, saves it and says what became of it" {
 
 test "it downloads several files at once, up to the limit" {
   with_services(() => {
-    for name in ["p1", "p2", "p3"] { Peers.add(Upload { ..sound(name, 1, 10), delay_ms: 4000 }) }
+    for name in ["p1", "p2", "p3"] {
+      Peers.collection.add(Upload { ..sound(name, 1, 10), delay_ms: 4000 })
+    }
+
     worker = start_worker("--downloads 2")
     wait(6s)
     expect worker.stderr().count("is counted") == 2
@@ -204,7 +116,7 @@ test "a download that stalls, fails or is damaged is tried again, and isn't quar
     FakeResponse { body: "<html>Sign in to the guest network</html>" },
   )
   with_services(() => {
-    Peers.add(Upload { ..sound("p1", 1, 10), mishaps: [mishap, mishap, mishap] })
+    Peers.collection.add(Upload { ..sound("p1", 1, 10), mishaps: [mishap, mishap, mishap] })
     worker = start_worker("--timeout 2s")
     expect logs(worker, 20s, "p1 revision 1 is counted")
     expect worker.stderr().contains("can't import p1 revision 1, and will try again")
@@ -214,7 +126,7 @@ test "a download that stalls, fails or is damaged is tried again, and isn't quar
 
 test "it outlasts a collection service that's down or stalled" {
   with_services(() => {
-    Peers.add(sound("p1", 1, 10))
+    Peers.collection.add(sound("p1", 1, 10))
     set_peer("collection", each(:down, :stall, :status(401)))
     worker = start_worker()
     wait(1m)
@@ -230,7 +142,7 @@ test "it waits as long as a busy service asks, up to five minutes" {
   options = each("", "--downloads 1")
   with_services(() => {
     busy = FakeResponse { status: 429, headers: [("retry-after", "{asked}")] }
-    Peers.add(Upload { ..sound("p1", 1, 10), mishaps: [busy] })
+    Peers.collection.add(Upload { ..sound("p1", 1, 10), mishaps: [busy] })
     worker = start_worker(options)
     expect not logs(worker, waited - 1s, "is counted")
     expect logs(worker, 5s, "is counted")
@@ -241,7 +153,7 @@ test "a Retry-After on a listing or a snapshot puts off that call, for up to fiv
   (asked, waited) = each((60, 1m), (80_000, 5m))
   service = each("collection", "publishing")
   with_services(() => {
-    Peers.add(sound("p1", 1, 10))
+    Peers.collection.add(sound("p1", 1, 10))
     set_peer_behavior(service, Behavior {
       response: :status(503),
       headers: [("retry-after", "{asked}")],
@@ -275,20 +187,20 @@ test "election night: reports, a correction, a quarantine and its end" {
     _ = start_worker()
     expect_public("Ada=0")
 
-    for upload in [sound("p1", 1, 10), sound("p2", 1, 200)] { Peers.add(upload) }
+    for upload in [sound("p1", 1, 10), sound("p2", 1, 200)] { Peers.collection.add(upload) }
     expect_public("p1@1 p2@1 Ada=210")
 
-    Peers.add(sound("p1", 2, 7))
+    Peers.collection.add(sound("p1", 2, 7))
     expect_public("p1@2 p2@1 Ada=207")
 
-    Peers.add(unsound("p2", 2, 300))
+    Peers.collection.add(unsound("p2", 2, 300))
     expect_public("p1@2 p2@2! Ada=7")
 
-    Peers.add(sound("p3", 1, 4000))
+    Peers.collection.add(sound("p3", 1, 4000))
     expect_public("p1@2 p2@2! p3@1 Ada=4007")
-    expect Peers.snapshots[Peers.snapshots.size - 1].contains("but 307 ballots were cast")
+    expect latest_snapshot().contains("but 307 ballots were cast")
 
-    Peers.add(sound("p2", 3, 301))
+    Peers.collection.add(sound("p2", 3, 301))
     expect_public("p1@2 p2@3 p3@1 Ada=4308")
 
     since = checkpoint()
@@ -300,10 +212,10 @@ test "election night: reports, a correction, a quarantine and its end" {
 test "a slow download of an older revision doesn't displace a newer one" {
   (correction, view) = each((sound("p1", 2, 7), "p1@2 Ada=7"), (unsound("p1", 2, 7), "p1@2! Ada=0"))
   with_services(() => {
-    Peers.add(Upload { ..sound("p1", 1, 10), delay_ms: 30_000 })
+    Peers.collection.add(Upload { ..sound("p1", 1, 10), delay_ms: 30_000 })
     worker = start_worker("--timeout 1m")
     wait(2s)
-    Peers.add(correction)
+    Peers.collection.add(correction)
     expect_public(view)
 
     expect logs(worker, 30s, "p1 revision 1 came after a newer one")
@@ -314,17 +226,17 @@ test "a slow download of an older revision doesn't displace a newer one" {
 
 test "a precinct whose file always stalls doesn't hold up the others" {
   with_services(() => {
-    Peers.add(Upload { ..sound("p1", 1, 10), delay_ms: 3_600_000 })
+    Peers.collection.add(Upload { ..sound("p1", 1, 10), delay_ms: 3_600_000 })
     _ = start_worker("--downloads 1")
     wait(2s)
-    Peers.add(sound("p2", 1, 200))
+    Peers.collection.add(sound("p2", 1, 200))
     expect_public("p2@1 Ada=200", 20s)
   })
 }
 
 test "a precinct whose file only trickles in doesn't hold up the others" {
   with_services(() => {
-    Peers.add(sound("p1", 1, 10))
+    Peers.collection.add(sound("p1", 1, 10))
     set_peer_behavior("collection", Behavior {
       path: "/elections/e1/results/p1/",
       send_duration: 10m,
@@ -332,7 +244,7 @@ test "a precinct whose file only trickles in doesn't hold up the others" {
 
     _ = start_worker("--downloads 1")
     wait(2s)
-    Peers.add(sound("p2", 1, 200))
+    Peers.collection.add(sound("p2", 1, 200))
     expect_public("p2@1 Ada=200", 20s)
   })
 }
@@ -341,15 +253,15 @@ test "a precinct whose file always asks for a long wait doesn't hold up the othe
   (status, options) = (each(429, 503), each("", "--downloads 1"))
   with_services(() => {
     busy = FakeResponse { status, headers: [("retry-after", "300")] }
-    Peers.add(Upload { ..sound("p1", 1, 10), mishaps: List.filled(20, busy) })
+    Peers.collection.add(Upload { ..sound("p1", 1, 10), mishaps: List.filled(20, busy) })
     since = checkpoint()
     _ = start_worker(options)
     wait(110s)
-    Peers.add(sound("p2", 1, 200))
+    Peers.collection.add(sound("p2", 1, 200))
     expect_public("p2@1 Ada=200")
     expect since.outgoing_calls("GET /elections/e1/results/p1/").size == 1
 
-    Peers.add(sound("p1", 2, 20))  // Nor does its own correction wait.
+    Peers.collection.add(sound("p1", 2, 20))  // Nor does its own correction wait.
     expect_public("p1@2 p2@1 Ada=220")
   })
 }
@@ -359,19 +271,19 @@ test "importing goes on while publishing fails, and the latest totals follow" {
     set_peer("publishing", each(:down, :stall, :status(503), :status(404)))
     worker = start_worker()
     for revision in 1..=3 {
-      Peers.add(sound("p1", revision, revision))
+      Peers.collection.add(sound("p1", revision, revision))
       expect logs(worker, 10s, "p1 revision {revision} is counted")
     }
 
     set_peer("publishing", :ok)
     expect_public("p1@3 Ada=3", 20s)
-    expect Peers.snapshots.size == 1 and worker.stderr().contains("can't publish")
+    expect Peers.publishing.snapshots.size == 1 and worker.stderr().contains("can't publish")
   })
 }
 
 test "a snapshot that's held up on its way doesn't displace a newer one" {
   with_services(() => {
-    Peers.add(sound("p1", 1, 10))
+    Peers.collection.add(sound("p1", 1, 10))
     _ = start_worker()
     expect_public("p1@1 Ada=10")
 
@@ -381,11 +293,11 @@ test "a snapshot that's held up on its way doesn't displace a newer one" {
     })
 
     since = checkpoint()
-    Peers.add(sound("p1", 2, 20))
+    Peers.collection.add(sound("p1", 2, 20))
     expect becomes_true(15s, () => since.outgoing_calls("PUT").size > 0)
     expect public_view() == "p1@1 Ada=10"
 
-    Peers.add(sound("p1", 3, 30))
+    Peers.collection.add(sound("p1", 3, 30))
     wait(10s)
     set_peer_behavior("publishing", Behavior { path: "/elections/e1/snapshots/3" })
     expect_public("p1@3 Ada=30")
@@ -398,9 +310,13 @@ test "a snapshot that's held up on its way doesn't displace a newer one" {
 
 test "a signal stops it at once, and a later run fetches only what's left" {
   with_services(() => {
-    Peers.add(sound("p1", 1, 10))
-    Peers.add(unsound("p2", 1, 200))
-    Peers.add(Upload { ..sound("p3", 1, 4000), mishaps: [FakeResponse { delay_ms: 3_600_000 }] })
+    Peers.collection.add(sound("p1", 1, 10))
+    Peers.collection.add(unsound("p2", 1, 200))
+    Peers.collection.add(Upload {
+      ..sound("p3", 1, 4000),
+      mishaps: [FakeResponse { delay_ms: 3_600_000 }],
+    })
+
     first = start_worker("--interval 1m")
     wait(3s)
     first.signal(each(:term, :int))
@@ -416,7 +332,7 @@ test "a signal stops it at once, and a later run fetches only what's left" {
 
 test "it says so if it stops with results unpublished, and a later run needs only its folder" {
   with_services(() => {
-    Peers.add(sound("p1", 1, 10))
+    Peers.collection.add(sound("p1", 1, 10))
     set_peer("publishing", each(:stall, :down))
     first = start_worker()
     wait(3s)
@@ -434,17 +350,17 @@ test "it says so if it stops with results unpublished, and a later run needs onl
 test "a run that has lost its folder publishes nothing until it has caught up" {
   report = each(sound("p2", 1, 200), unsound("p2", 1, 200))
   with_services(() => {
-    Peers.add(sound("p1", 1, 10))
-    Peers.add(Upload { ..report, delay_ms: 20_000 })
+    Peers.collection.add(sound("p1", 1, 10))
+    Peers.collection.add(Upload { ..report, delay_ms: 20_000 })
     first = start_worker("--timeout 1m")
     wait(30s)
     first.signal(:kill)
-    published = Peers.snapshots.size
+    published = Peers.publishing.snapshots.size
 
-    Peers.add(sound("p1", 2, 11))
+    Peers.collection.add(sound("p1", 2, 11))
     second = start_command("election.json elsewhere --timeout 1m")
     wait(15s)
-    expect Peers.snapshots.size == published
+    expect Peers.publishing.snapshots.size == published
     expect second.stderr().contains("a newer revision of p2 is public")
 
     expect becomes_true(15s, () => public_view().starts_with("p1@2 p2@1"))
@@ -455,7 +371,7 @@ test "a precinct that the public has can't be dropped from the election file" {
   (report, view) =
     each((sound("p2", 1, 200), "p1@1 p2@1 Ada=210"), (unsound("p2", 1, 200), "p1@1 p2@1! Ada=10"))
   with_services(() => {
-    for upload in [sound("p1", 1, 10), report] { Peers.add(upload) }
+    for upload in [sound("p1", 1, 10), report] { Peers.collection.add(upload) }
     first = start_worker()
     expect_public(view)
     stop(first)
@@ -469,7 +385,7 @@ test "a precinct that the public has can't be dropped from the election file" {
     stop(second)
 
     use_election(election_file)
-    Peers.add(sound("p2", 2, 300))
+    Peers.collection.add(sound("p2", 2, 300))
     _ = start_worker()
     expect_public("p1@1 p2@2 Ada=310")
   })
@@ -478,7 +394,7 @@ test "a precinct that the public has can't be dropped from the election file" {
 test "a restart with a mistake in the ballot takes no counted precinct from the public" {
   (part, slip) = each(("Mayor", "Mayer"), ("Ben", "Benn"), (`, "Ben"`, ""), (`"No"`, `"No", "X"`))
   with_services(() => {
-    Peers.add(sound("p1", 1, 10))
+    Peers.collection.add(sound("p1", 1, 10))
     first = start_worker()
     expect_public("p1@1 Ada=10")
     stop(first)
@@ -486,7 +402,7 @@ test "a restart with a mistake in the ballot takes no counted precinct from the 
     use_election(election_file.replace(part, slip))
     since = checkpoint()
     second = start_worker()
-    Peers.add(sound("p2", 1, 200))
+    Peers.collection.add(sound("p2", 1, 200))
     wait(1m)
     stop(second)
     expect since.outgoing_calls("PUT").is_empty()
@@ -501,8 +417,8 @@ test "a restart with a mistake in the ballot takes no counted precinct from the 
 // What's public here has no hashes, as an earlier version would have left it.
 test "mending the ballot lifts a public quarantine that it caused" {
   with_services(() => {
-    Peers.add(sound("p1", 1, 10))
-    Peers.show(
+    Peers.collection.add(sound("p1", 1, 10))
+    Peers.publishing.show(
       `{"ballots_cast":0,"contests":[{"name":"Mayer","votes":{"Ada":0},"blank":0,"spoiled":0}],`
         + `"counted":{},`
         + `"missing":{"p1":{"revision":1,"reason":"Mayer: the contest is left out"}}}`
@@ -515,9 +431,9 @@ test "mending the ballot lifts a public quarantine that it caused" {
 test "a snapshot from before contests had their own counts is replaced once, with no download" {
   with_services(() => {
     upload = sound("p1", 1, 10)
-    Peers.add(upload)
+    Peers.collection.add(upload)
     write_file(upload.saved_as(), upload.file)
-    Peers.show(
+    Peers.publishing.show(
       `{"ballots_cast":16,"contests":[`
         + `{"name":"Mayor","votes":{"Ada":10,"Ben":3},"blank":2,"spoiled":1},`
         + `{"name":"Levy","votes":{"Yes":2,"No":10},"blank":4,"spoiled":0}],`
@@ -529,7 +445,7 @@ test "a snapshot from before contests had their own counts is replaced once, wit
     since = checkpoint()
     _ = start_worker()
     wait(1m)
-    expect Peers.snapshots.size == 2 and public_view() == "p1@1 Ada=10"
+    expect Peers.publishing.snapshots.size == 2 and public_view() == "p1@1 Ada=10"
     expect since.outgoing_calls("GET /elections/e1/results/").is_empty()
   })
 }
@@ -538,13 +454,13 @@ test "a precinct that was expected by mistake, and never reported, can be droppe
   with_services(() => {
     use_election(election_file.replace(`"p3"`, `"p3", "p4"`))
     first = start_worker()
-    expect becomes_true(5s, () => Peers.snapshots.any(body => body.contains("p4")))
+    expect becomes_true(5s, () => Peers.publishing.snapshots.any(body => body.contains("p4")))
     stop(first)
 
     use_election(election_file)
     _ = start_worker()
     wait(5s)
-    expect Peers.snapshots.size == 2 and not Peers.snapshots[1].contains("p4")
+    expect Peers.publishing.snapshots.size == 2 and not Peers.publishing.snapshots[1].contains("p4")
   })
 }
 
@@ -554,7 +470,7 @@ test "a file isn't counted while the disk is full, and is once there's room" {
     expect_public("Ada=0")
 
     set_disk_fault(:full)
-    Peers.add(sound("p1", 1, 10))
+    Peers.collection.add(sound("p1", 1, 10))
     wait(20s)
     expect public_view() == "Ada=0" and worker.stderr().contains("it can't be saved")
 
@@ -565,8 +481,8 @@ test "a file isn't counted while the disk is full, and is once there's room" {
 
 test "a listing that's behind the folder changes nothing, and the clerk is told once" {
   with_services(() => {
-    Peers.add(sound("p1", 1, 10))
-    Peers.add(sound("p1", 2, 20))
+    Peers.collection.add(sound("p1", 1, 10))
+    Peers.collection.add(sound("p1", 2, 20))
     worker = start_worker()
     expect_public("p1@2 Ada=20")
 
@@ -587,11 +503,11 @@ test "a second file under a public revision is refused, in a later run too, and 
     (unsound("p1", 1, 10), sound("p1", 1, 99), "p1@1! Ada=0"),
   )
   with_services(() => {
-    Peers.add(first)
+    Peers.collection.add(first)
     worker = start_worker()
     expect_public(view)
 
-    Peers.reissue(second)
+    Peers.collection.reissue(second)
     since = checkpoint()
     wait(30s)
     stop(worker)
@@ -603,7 +519,7 @@ test "a second file under a public revision is refused, in a later run too, and 
       expect run.stderr().count("p1 revision 1 isn't the file that first had that number") == 1
     }
 
-    Peers.add(sound("p1", 2, 99))
+    Peers.collection.add(sound("p1", 2, 99))
     expect_public("p1@2 Ada=99")
   })
 }
@@ -616,30 +532,30 @@ test "a worker that never had the first file doesn't publish a second one under 
     (unsound("p1", 1, 10), unsound("p1", 1, 99), "p1@1! Ada=0"),
   )
   with_services(() => {
-    Peers.add(first)
+    Peers.collection.add(first)
     worker = start_worker()
     expect_public(view)
     if each(true, false) { stop(worker) }
 
-    Peers.reissue(second)
+    Peers.collection.reissue(second)
     since = checkpoint()
     other = start_command("election.json elsewhere")
     wait(30s)
     expect since.outgoing_calls("PUT").is_empty()
     expect other.stderr().contains("p1 is public with another file under the same revision")
 
-    Peers.add(sound("p1", 2, 99))
+    Peers.collection.add(sound("p1", 2, 99))
     expect_public("p1@2 Ada=99")
   })
 }
 
 test "a second file that's listed during the first one's download isn't saved beside it" {
   with_services(() => {
-    Peers.add(Upload { ..sound("p1", 1, 10), delay_ms: 8000 })
+    Peers.collection.add(Upload { ..sound("p1", 1, 10), delay_ms: 8000 })
     _ = start_worker()
     wait(1s)
     second = Upload { ..sound("p1", 1, 99), delay_ms: each(0, 8000) }
-    Peers.reissue(second)
+    Peers.collection.reissue(second)
     wait(30s)
     expect public_view() == "p1@1 Ada=10" and read_file(second.saved_as()) is none
   })
@@ -647,9 +563,9 @@ test "a second file that's listed during the first one's download isn't saved be
 
 test "a second hash that's listed beside the first doesn't hide the file that's served" {
   with_services(() => {
-    Peers.add(sound("p1", 1, 10))
-    Peers.add(sound("p1", 1, 99))  // It's listed, but a download gets the first.
-    if each(false, true) { Peers.reverse_listing() }
+    Peers.collection.add(sound("p1", 1, 10))
+    Peers.collection.add(sound("p1", 1, 99))  // It's listed, but a download gets the first.
+    if each(false, true) { Peers.collection.lists_newest_first = true }
 
     worker = start_worker()
     expect_public("p1@1 Ada=10")
@@ -659,7 +575,7 @@ test "a second hash that's listed beside the first doesn't hide the file that's 
 
 test "a listed hash that no download matched can still be mended" {
   with_services(() => {
-    Peers.add(sound("p1", 1, 10))
+    Peers.collection.add(sound("p1", 1, 10))
     wrong = `{"results":[{"precinct":"p1","revision":1,"sha256":"0"}]}`
     set_peer_behavior("collection", Behavior { body: wrong })
     expect logs(start_worker(), 5s, "doesn't have the listed SHA-256")
@@ -679,7 +595,7 @@ test "a saved file that was damaged is fetched again, and the public sees no cha
   (upload, view) = each((sound("p1", 1, 10), "p1@1 Ada=10"), (unsound("p1", 1, 10), "p1@1! Ada=0"))
   damage = each(damaged_copies().filter(file => file != upload.file))
   with_services(() => {
-    Peers.add(upload)
+    Peers.collection.add(upload)
     first = start_worker()
     expect_public(view)
     stop(first)
@@ -693,7 +609,7 @@ test "a saved file that was damaged is fetched again, and the public sees no cha
     expect second.stderr().contains("has changed, and will be fetched again")
     expect read_file(upload.saved_as()) == upload.file
 
-    Peers.add(sound("p1", 2, 20))
+    Peers.collection.add(sound("p1", 2, 20))
     expect_public("p1@2 Ada=20")
   })
 }
@@ -702,14 +618,16 @@ test "a damaged file that was never public is missing until it's fetched, and ho
   damage = each(damaged_copies())
   with_services(() => {
     for upload in [sound("p1", 1, 10), sound("p2", 1, 200)] {
-      Peers.add(upload)
+      Peers.collection.add(upload)
       write_file(upload.saved_as(), if upload.precinct == "p1" { damage } else { upload.file })
     }
 
     set_peer("collection", :down)
     _ = start_worker()
     expect_public("p2@1 Ada=200")
-    expect Peers.snapshots[0].contains(`"p1":{"reason":"its results have to be fetched again"}`)
+    expect Peers.publishing.snapshots[0].contains(
+      `"p1":{"reason":"its results have to be fetched again"}`
+    )
 
     set_peer("collection", :ok)
     expect_public("p1@1 p2@1 Ada=210")
@@ -719,7 +637,7 @@ test "a damaged file that was never public is missing until it's fetched, and ho
 test "a saved file that can't be read holds up no other, and is fetched again" {
   with_services(() => {
     for upload in [sound("p1", 1, 10), sound("p1", 2, 20), sound("p2", 1, 200)] {
-      Peers.add(upload)
+      Peers.collection.add(upload)
       write_file(upload.saved_as(), upload.file)
     }
 
@@ -747,11 +665,15 @@ test "a worker takes the file that another has saved, in place of a second one t
     if not is_public { set_peer("publishing", :status(503)) }
     late = start_worker()
     wait(2s)
-    Peers.add(first)
+    Peers.collection.add(first)
     early = start_worker()
     expect logs(early, 1s, "p1 revision 1 is counted")
 
-    Peers.reissue(Upload { ..second, delay_ms: if can_be_fetched { 0 } else { 3_600_000 } })
+    Peers.collection.reissue(Upload {
+      ..second,
+      delay_ms: if can_be_fetched { 0 } else { 3_600_000 },
+    })
+
     expect logs(late, 5s, "p1 revision 1 is counted")
     wait(20s)
     for worker in [early, late] {
@@ -763,7 +685,7 @@ test "a worker takes the file that another has saved, in place of a second one t
     expect run_progress() == CommandResult { stdout: first_is_counted }
 
     set_peer("publishing", :ok)
-    Peers.add(sound("p2", 1, 4))
+    Peers.collection.add(sound("p2", 1, 4))
     _ = start_worker()
     expect_public("p1@1 p2@1 Ada=98")
   })
@@ -772,8 +694,8 @@ test "a worker takes the file that another has saved, in place of a second one t
 test "a file that reaches the folder during a second one's download is the one that's taken" {
   (first, second) = (sound("p1", 1, 94), sound("p1", 1, 24))
   with_services(() => {
-    Peers.add(first)
-    Peers.reissue(Upload { ..second, delay_ms: 3000 })
+    Peers.collection.add(first)
+    Peers.collection.reissue(Upload { ..second, delay_ms: 3000 })
     worker = start_worker("--interval 1m")
     wait(1s)
     write_file(first.saved_as(), first.file)
@@ -789,9 +711,9 @@ test "a second file doesn't stand in for a damaged one that reaches the folder" 
     worker = start_worker()
     wait(1s)
     write_file(first.saved_as(), "junk")
-    Peers.add(first)
-    Peers.reissue(second)
-    Peers.add(sound("p2", 1, 4))
+    Peers.collection.add(first)
+    Peers.collection.reissue(second)
+    Peers.collection.add(sound("p2", 1, 4))
     wait(30s)
     expect public_view() == "p2@1 Ada=4" and read_file(second.saved_as()) is none
     expect worker.stderr().count(first.hash()) == 1
@@ -807,11 +729,11 @@ test "a file that a failed save left in the folder stands, if a second one is li
     _ = start_worker()
     wait(1s)
     set_disk_fault(:error_after(1))  // The file is synced, but not its name.
-    Peers.add(first)
+    Peers.collection.add(first)
     wait(4500ms)
     expect read_file(first.saved_as()) is not none
 
-    Peers.reissue(second)
+    Peers.collection.reissue(second)
     wait(20s)
     expect public_view() == "Ada=0"
 
@@ -823,7 +745,7 @@ test "a file that a failed save left in the folder stands, if a second one is li
 test "a disk that has no locks can still be used" {
   with_services(() => {
     main_host().edit_disk(disk => { disk.has_flock = false })
-    Peers.add(sound("p1", 1, 10))
+    Peers.collection.add(sound("p1", 1, 10))
     _ = start_worker()
     expect_public("p1@1 Ada=10")
   })
@@ -835,7 +757,7 @@ test "nothing is saved while the folder can't be locked or listed, and the clerk
     expect_public("Ada=0")
 
     main_host().edit_disk(disk => { disk.denied = ["state/e1"] })
-    Peers.add(sound("p1", 1, 10))
+    Peers.collection.add(sound("p1", 1, 10))
     wait(20s)
     expect public_view() == "Ada=0" and worker.stderr().contains("it can't be saved")
 
@@ -852,8 +774,8 @@ test "of several files under the newest revision, the earliest stands, and all a
       wait(1s)
     }
 
-    Peers.add(uploads[0])
-    Peers.reissue(uploads[1])
+    Peers.collection.add(uploads[0])
+    Peers.collection.reissue(uploads[1])
     run = run_progress()
     expect run.exit_code == 0 and run.stdout == first_is_counted
 
@@ -900,6 +822,12 @@ fn harbor() -> Upload {
   Upload { precinct: "harbor", revision: 1, file }
 }
 
+// A contest's first choice, second choice, blank and spoiled ballots.
+fn row_in(contest: json.Node) -> List<Int> {
+  votes = contest.at("votes").entries().map(choice => choice.value.int())
+  votes + [contest.at("blank").int(), contest.at("spoiled").int()]
+}
+
 // The county's ballots, and a line for each contest.
 fn totals_in(body: Str) -> List<Text> {
   sent = json.parse(body)
@@ -917,12 +845,12 @@ fn totals_in(body: Str) -> List<Text> {
 // Waits until this file is public, with this reason if it's quarantined.
 fn expect_totals(upload: Upload, reason: Str?, totals: [Str], limit: Duration = 15s) {
   expect becomes_true(limit, () => {
-    Peers.snapshots.last() is some(body)
-      and revision_in(body, upload.precinct) == upload.revision
+    Peers.publishing.snapshots.last() is some(body)
+      and revisions_in(body).get(upload.precinct) == upload.revision
       and (totals_in(body) catch e { panic("{e}") }).join("\n") == totals.join("\n")
   })
 
-  sent = json.parse(Peers.snapshots[Peers.snapshots.size - 1]) catch e { panic("{e}") }
+  sent = json.parse(latest_snapshot()) catch e { panic("{e}") }
   expect sent.at("missing").at(upload.precinct).at("reason").as_text() == reason
 }
 
@@ -943,22 +871,22 @@ const north_and_south: [Str] = [
 test "a night with wards: a split precinct, its corrections, and a district that's mended" {
   with_wards(() => {
     first = start_worker()
-    for upload in [north(), south(1, 90, 60)] { Peers.add(upload) }
+    for upload in [north(), south(1, 90, 60)] { Peers.collection.add(upload) }
     expect_totals(south(1, 90, 60), none, north_and_south)
 
-    Peers.add(south(2, 60, 90))
+    Peers.collection.add(south(2, 60, 90))
     swapped = "Ward 1: 85 votes + 4 blank + 1 spoiled = 90, but 60 ballots were cast; "
       + "Ward 2: 55 votes + 5 blank + 0 spoiled = 60, but 90 ballots were cast"
     expect_totals(south(2, 60, 90), swapped, north_only)
 
-    Peers.add(south(3, 90, 61))
+    Peers.collection.add(south(3, 90, 61))
     too_many = "the split's parts add up to 151, but 150 ballots were cast"
     expect_totals(south(3, 90, 61), too_many, north_only)
 
-    Peers.add(south(4, 90, 60))
+    Peers.collection.add(south(4, 90, 60))
     expect_totals(south(4, 90, 60), none, north_and_south)
 
-    Peers.add(harbor())
+    Peers.collection.add(harbor())
     misplaced = "Ward 1: the precinct doesn't vote in this contest; Ward 2: the contest is left out"
     expect_totals(harbor(), misplaced, north_and_south)
     stop(first)
@@ -1002,7 +930,7 @@ fn wrong_splits() -> List<Text> {
 test "mending a split lifts the quarantine that it caused, with no new download" {
   slip = each(wrong_splits())
   with_wards(() => {
-    for upload in [north(), south(1, 90, 60)] { Peers.add(upload) }
+    for upload in [north(), south(1, 90, 60)] { Peers.collection.add(upload) }
     use_election(slip)
     first = start_worker()
     expect logs(first, 5s, "south revision 1 is quarantined")
@@ -1020,7 +948,7 @@ test "mending a split lifts the quarantine that it caused, with no new download"
 test "a restart with a mistake in a split takes no counted precinct from the public" {
   slip = each(wrong_splits())
   with_wards(() => {
-    for upload in [north(), south(1, 90, 60)] { Peers.add(upload) }
+    for upload in [north(), south(1, 90, 60)] { Peers.collection.add(upload) }
     first = start_worker()
     expect_totals(south(1, 90, 60), none, north_and_south)
     stop(first)
@@ -1204,7 +1132,7 @@ test "--progress doesn't take other files for a sign of the election's own folde
 test "a worker that's given the election's own folder makes no such check" {
   with_services(() => {
     write_file(sound("p1", 1, 10).saved_as(), sound("p1", 1, 10).file)
-    Peers.add(sound("p2", 1, 200))
+    Peers.collection.add(sound("p2", 1, 200))
     _ = start_command("election.json state/e1")
     expect_public("p2@1 Ada=200")
   })
@@ -1222,7 +1150,7 @@ test "--progress refuses a faulty election file as the worker does" {
 test "--progress makes no call and no change, even with the services' settings" {
   (folder, exit_code) = each(("state", 0), ("other", 0), ("absent", 2))
   with_services(() => {
-    Peers.add(sound("p1", 1, 10))
+    Peers.collection.add(sound("p1", 1, 10))
     write_file(sound("p1", 1, 10).saved_as(), "junk")
     write_file(sound("p2", 1, 200).saved_as(), sound("p2", 1, 200).file)
     write_file("other/notes.txt", "")
@@ -1247,7 +1175,7 @@ test "--progress sees only whole revisions while a worker is saving them, and do
     simulate(only: [], () => {
       worker = start_worker("--interval 200ms")
       for revision in 1..=2 {
-        Peers.add(sound("p1", revision, 10 * revision))
+        Peers.collection.add(sound("p1", revision, 10 * revision))
         var looks = List<HostProcess>()
         while not worker.stderr().contains("p1 revision {revision} is counted") {
           looks.push(start_command("election.json state --progress"))
@@ -1274,11 +1202,11 @@ test "--progress sees only whole revisions while a worker is saving them, and do
 // The fake publishing service checks the rules on each snapshot that it's sent.
 
 fn send_in_results() {
-  Peers.add(Upload { ..sound("p1", 1, 10), delay_ms: 2500 })
-  Peers.add(sound("p2", 1, 200))
+  Peers.collection.add(Upload { ..sound("p1", 1, 10), delay_ms: 2500 })
+  Peers.collection.add(sound("p2", 1, 200))
   wait(500ms)
-  Peers.add(sound("p1", 2, 20))
-  Peers.add(unsound("p2", 2, 300))
+  Peers.collection.add(sound("p1", 2, 20))
+  Peers.collection.add(unsound("p2", 2, 300))
   wait(3s)
 }
 
@@ -1304,14 +1232,17 @@ test "whatever fails, each ward adds up in every snapshot, and a later run finis
   with_wards(() => {
     simulate(() => {
       worker = start_worker("--interval 1s")
-      for upload in [north(), Upload { ..south(1, 90, 60), delay_ms: 1500 }] { Peers.add(upload) }
+      for upload in [north(), Upload { ..south(1, 90, 60), delay_ms: 1500 }] {
+        Peers.collection.add(upload)
+      }
+
       wait(500ms)
-      for upload in [south(2, 60, 90), harbor()] { Peers.add(upload) }
+      for upload in [south(2, 60, 90), harbor()] { Peers.collection.add(upload) }
       wait(2s)
       stop(worker)
     })
 
-    Peers.add(south(3, 90, 60))
+    Peers.collection.add(south(3, 90, 60))
     _ = start_worker()
     expect_totals(south(3, 90, 60), none, north_and_south, 1m)
   })
@@ -1320,7 +1251,7 @@ test "whatever fails, each ward adds up in every snapshot, and a later run finis
 // The later run can't fetch anything again, so it shows what was really on disk.
 test "whatever fails, a file that was counted outlasts a power cut" {
   with_services(() => {
-    for upload in [sound("p1", 1, 10), unsound("p2", 1, 200)] { Peers.add(upload) }
+    for upload in [sound("p1", 1, 10), unsound("p2", 1, 200)] { Peers.collection.add(upload) }
     set_peer("publishing", :down, optional: true)
     log = simulate(() => {
       worker = start_worker()
@@ -1332,7 +1263,7 @@ test "whatever fails, a file that was counted outlasts a power cut" {
     set_peer("collection", :down, optional: true)
     set_peer("publishing", :ok)
     _ = start_worker()
-    expect becomes_true(15s, () => Peers.snapshots.size > 0)
+    expect becomes_true(15s, () => Peers.publishing.snapshots.size > 0)
     if log.contains("p1 revision 1 is counted") { expect public_view().contains("p1@1 ") }
     if log.contains("p2 revision 1 is quarantined") { expect public_view().contains("p2@1! ") }
   })
@@ -1340,16 +1271,16 @@ test "whatever fails, a file that was counted outlasts a power cut" {
 
 test "whatever fails, neither a damaged file nor a second one changes a public revision" {
   with_services(() => {
-    for upload in [sound("p1", 1, 10), sound("p2", 1, 200)] { Peers.add(upload) }
+    for upload in [sound("p1", 1, 10), sound("p2", 1, 200)] { Peers.collection.add(upload) }
     first = start_worker("--interval 1s")
     expect_public("p1@1 p2@1 Ada=210")
     stop(first)
 
     write_file(sound("p1", 1, 10).saved_as(), damaged_copies()[0])
-    Peers.reissue(sound("p2", 1, 999))
+    Peers.collection.reissue(sound("p2", 1, 999))
     simulate(() => {
       worker = start_worker("--interval 1s")
-      Peers.add(sound("p3", 1, 4000))
+      Peers.collection.add(sound("p3", 1, 4000))
       wait(2s)
       stop(worker)
     })
@@ -1389,7 +1320,7 @@ fn winning_votes() -> Int? {
 
 // The fake checks each snapshot that's sent, and a worker that has another file is held back.
 fn expect_all_to_count(ada: Int, workers: [HostProcess]) {
-  Peers.settle_on(sound("p1", 1, ada))
+  Peers.collection.settle_on(sound("p1", 1, ada))
   set_peer("publishing", :ok)
   expect_public("p1@1 Ada={ada}", 1m)
   later = start_worker()
@@ -1403,10 +1334,10 @@ fn expect_all_to_count(ada: Int, workers: [HostProcess]) {
 }
 
 fn race_two_downloads() -> List<HostProcess> {
-  Peers.reissue(Upload { ..sound("p1", 1, 1), delay_ms: 2000 })
+  Peers.collection.reissue(Upload { ..sound("p1", 1, 1), delay_ms: 2000 })
   one = start_worker("--interval 3s")
   wait(1s)
-  Peers.reissue(Upload { ..sound("p1", 1, 2), delay_ms: 1000 })
+  Peers.collection.reissue(Upload { ..sound("p1", 1, 2), delay_ms: 1000 })
   other = start_worker("--interval 3s")
   wait(2s)
   [one, other]
@@ -1450,7 +1381,7 @@ test "however files are reissued and workers come and go, the first to be saved 
     for step in [Step.reissue(1, 1)] + steps {
       match step {
         :reissue(ada, seconds) =>
-          Peers.reissue(Upload { ..sound("p1", 1, ada), delay_ms: 1000 * (seconds - 1) })
+          Peers.collection.reissue(Upload { ..sound("p1", 1, ada), delay_ms: 1000 * (seconds - 1) })
         :start => workers.push(start_worker("--interval 3s"))
         :kill => if workers.size > 1 { workers.remove(0).signal(:kill) }
         :pause(seconds) => wait(1s * seconds)
