@@ -1,23 +1,26 @@
 // These tests run the real main against fake services, on a simulated disk, network and clock.
 import json
 import server/scenarios {
-  Behavior, CommandResult, FakeResponse, HostProcess, PeerRequest, Peers, becomes_true, checkpoint,
-  main_host, peer_address, read_file, run_command, set_disk_fault, set_peer, set_peer_behavior,
-  start_command, wait, write_file,
+  Behavior, CommandResult, FakeResponse, HostProcess, Peers, becomes_true, checkpoint, main_host,
+  peer_address, read_file, run_command, set_disk_fault, set_peer, set_peer_behavior, start_command,
+  wait, write_file,
 }
-import ./end_to_end/support/fake_publishing { revisions_in }
+import ./end_to_end/support/commands {
+  logs, printed, run_progress, start_worker, stop, use_election,
+}
+import ./end_to_end/support/public {
+  expect_public, expect_totals, latest_snapshot, north_and_south, public_view,
+}
 import ./end_to_end/support/services { Services }
-import ./end_to_end/support/uploads { Upload, sound, unsound }
-import ./samples {
-  election_file, mayor, sound_file, unsound_file, ward_1, ward_2, ward_file, wards_file,
-}
+import ./end_to_end/support/uploads { Upload, damaged_copies, harbor, north, sound, south, unsound }
+import ./samples { election_file, mayor, sound_file, ward_2, ward_file, wards_file }
 
 with scenarios
 with Peers = Services {}
 
 // ## Running the worker
 
-fn with_services(scene: fn()) {
+pub fn with_services(scene: fn()) {
   settings: [Str] = [
     "COLLECTION_URL={peer_address("collection")}",
     "COLLECTION_TOKEN=collection-token",
@@ -33,49 +36,26 @@ fn with_services(scene: fn()) {
   )
 }
 
-// Replaces the election file, and checks the snapshots that follow against the new one.
-fn use_election(file: Str) {
-  write_file("election.json", file)
-  Peers.election = file
+pub fn with_wards(scene: fn()) {
+  with_services(() => {
+    use_election(wards_file)
+    scene()
+  })
 }
 
-fn start_worker(options: Str = "") -> HostProcess { start_command("election.json state {options}") }
-
-fn logs(worker: HostProcess, limit: Duration, text: Str) -> Bool {
-  becomes_true(limit, () => worker.stderr().contains(text))
-}
-
-fn latest_snapshot() -> Text {
-  Peers.publishing.snapshots.last() else panic("something has been published")
-}
-
-// What the public sees, in brief, as in "p1@2 p2@1! Ada=10", where p2 is quarantined.
-fn public_view() -> Text {
-  body = Peers.publishing.snapshots.last() else return "nothing"
-  sent = json.parse(body) catch e { panic("a snapshot is JSON") }
-  var view = ""
-  for name in ["p1", "p2", "p3"] {
-    if sent.at("counted").at(name).as_int() is some(n) { view += "{name}@{n} " }
-    if sent.at("missing").at(name).at("revision").as_int() is some(n) { view += "{name}@{n}! " }
-  }
-
-  ada = sent.at("contests").item(0).at("votes").at("Ada").as_int()
-    else panic("Ada is on the ballot")
-  view + "Ada={ada}"
-}
-
-fn expect_public(view: Str, limit: Duration = 15s) {
-  _ = becomes_true(limit, () => public_view() == view)
-  expect public_view() == view
+// None of the services' settings are set.
+pub fn with_saved(election: Str, uploads: [Upload], scene: fn()) {
+  scenarios.run(main, autostart: false, files: [("election.json", election)], () => {
+    for upload in uploads { write_file(upload.saved_as(), upload.file) }
+    scene()
+  })
 }
 
 // ## Importing
 
 test "it downloads each file once, saves it and says what became of it" {
   with_services(() => {
-    for upload in [sound("p1", 1, 10), unsound("p2", 1, 5), sound("p9", 1, 1)] {
-      Peers.collection.add(upload)
-    }
+    Peers.collection.add_all([sound("p1", 1, 10), unsound("p2", 1, 5), sound("p9", 1, 1)])
 
     since = checkpoint()
     worker = start_worker("--downloads 1")
@@ -187,7 +167,7 @@ test "election night: reports, a correction, a quarantine and its end" {
     _ = start_worker()
     expect_public("Ada=0")
 
-    for upload in [sound("p1", 1, 10), sound("p2", 1, 200)] { Peers.collection.add(upload) }
+    Peers.collection.add_all([sound("p1", 1, 10), sound("p2", 1, 200)])
     expect_public("p1@1 p2@1 Ada=210")
 
     Peers.collection.add(sound("p1", 2, 7))
@@ -371,7 +351,7 @@ test "a precinct that the public has can't be dropped from the election file" {
   (report, view) =
     each((sound("p2", 1, 200), "p1@1 p2@1 Ada=210"), (unsound("p2", 1, 200), "p1@1 p2@1! Ada=10"))
   with_services(() => {
-    for upload in [sound("p1", 1, 10), report] { Peers.collection.add(upload) }
+    Peers.collection.add_all([sound("p1", 1, 10), report])
     first = start_worker()
     expect_public(view)
     stop(first)
@@ -585,12 +565,6 @@ test "a listed hash that no download matched can still be mended" {
   })
 }
 
-// Swapping two choices' votes leaves a file that still adds up.
-fn damaged_copies() -> List<Text> {
-  swapped = sound_file("p1", 1, 10).replace(`"Ada": 10, "Ben": 3`, `"Ada": 3, "Ben": 10`)
-  [swapped, unsound_file("p1", 1, 10), "junk"]
-}
-
 test "a saved file that was damaged is fetched again, and the public sees no change" {
   (upload, view) = each((sound("p1", 1, 10), "p1@1 Ada=10"), (unsound("p1", 1, 10), "p1@1! Ada=0"))
   damage = each(damaged_copies().filter(file => file != upload.file))
@@ -797,63 +771,6 @@ test "several files under an older revision aren't named" {
 
 // ## Districts and splits
 
-fn with_wards(scene: fn()) {
-  with_services(() => {
-    use_election(wards_file)
-    scene()
-  })
-}
-
-fn north() -> Upload {
-  file = ward_file("north", 1, 200, [mayor([110, 86, 3, 1]), ward_1([100, 90, 10, 0])])
-  Upload { precinct: "north", revision: 1, file }
-}
-
-// It's sound with 90 ballots in part a, and 60 in part b.
-fn south(revision: Int, a: Int, b: Int) -> Upload {
-  contests = [mayor([70, 78, 2, 0]), ward_1([40, 45, 4, 1]), ward_2([35, 20, 5, 0])]
-  splits = json.object().put("a", a).put("b", b).finish()
-  Upload { precinct: "south", revision, file: ward_file("south", revision, 150, contests, splits) }
-}
-
-// It has Ward 1, though the election file puts harbor in Ward 2.
-fn harbor() -> Upload {
-  file = ward_file("harbor", 1, 80, [mayor([30, 50, 0, 0]), ward_1([44, 36, 0, 0])])
-  Upload { precinct: "harbor", revision: 1, file }
-}
-
-// A contest's first choice, second choice, blank and spoiled ballots.
-fn row_in(contest: json.Node) -> List<Int> {
-  votes = contest.at("votes").entries().map(choice => choice.value.int())
-  votes + [contest.at("blank").int(), contest.at("spoiled").int()]
-}
-
-// The county's ballots, and a line for each contest.
-fn totals_in(body: Str) -> List<Text> {
-  sent = json.parse(body)
-  var lines: List<Text> = ["{sent.at("ballots_cast").int()} ballots"]
-  for contest in sent.at("contests").items() {
-    lines.push(
-      "{contest.at("name").text()} {row_in(contest)}, {contest.at("ballots_cast").int()} ballots, "
-        + "{contest.at("precincts_counted").int()} of {contest.at("precincts_expected").int()}"
-    )
-  }
-
-  lines
-}
-
-// Waits until this file is public, with this reason if it's quarantined.
-fn expect_totals(upload: Upload, reason: Str?, totals: [Str], limit: Duration = 15s) {
-  expect becomes_true(limit, () => {
-    Peers.publishing.snapshots.last() is some(body)
-      and revisions_in(body).get(upload.precinct) == upload.revision
-      and (totals_in(body) catch e { panic("{e}") }).join("\n") == totals.join("\n")
-  })
-
-  sent = json.parse(latest_snapshot()) catch e { panic("{e}") }
-  expect sent.at("missing").at(upload.precinct).at("reason").as_text() == reason
-}
-
 const north_only: [Str] = [
   "200 ballots",
   "Mayor [110, 86, 3, 1], 200 ballots, 1 of 3",
@@ -861,17 +778,10 @@ const north_only: [Str] = [
   "Ward 2 [0, 0, 0, 0], 0 ballots, 0 of 2",
 ]
 
-const north_and_south: [Str] = [
-  "350 ballots",
-  "Mayor [180, 164, 5, 1], 350 ballots, 2 of 3",
-  "Ward 1 [140, 135, 14, 1], 290 ballots, 2 of 2",
-  "Ward 2 [35, 20, 5, 0], 60 ballots, 1 of 2",
-]
-
 test "a night with wards: a split precinct, its corrections, and a district that's mended" {
   with_wards(() => {
     first = start_worker()
-    for upload in [north(), south(1, 90, 60)] { Peers.collection.add(upload) }
+    Peers.collection.add_all([north(), south(1, 90, 60)])
     expect_totals(south(1, 90, 60), none, north_and_south)
 
     Peers.collection.add(south(2, 60, 90))
@@ -930,7 +840,7 @@ fn wrong_splits() -> List<Text> {
 test "mending a split lifts the quarantine that it caused, with no new download" {
   slip = each(wrong_splits())
   with_wards(() => {
-    for upload in [north(), south(1, 90, 60)] { Peers.collection.add(upload) }
+    Peers.collection.add_all([north(), south(1, 90, 60)])
     use_election(slip)
     first = start_worker()
     expect logs(first, 5s, "south revision 1 is quarantined")
@@ -948,7 +858,7 @@ test "mending a split lifts the quarantine that it caused, with no new download"
 test "a restart with a mistake in a split takes no counted precinct from the public" {
   slip = each(wrong_splits())
   with_wards(() => {
-    for upload in [north(), south(1, 90, 60)] { Peers.collection.add(upload) }
+    Peers.collection.add_all([north(), south(1, 90, 60)])
     first = start_worker()
     expect_totals(south(1, 90, 60), none, north_and_south)
     stop(first)
@@ -991,20 +901,6 @@ test "it makes no call if a district or a split has a mistake, and names it" {
 }
 
 // ## Progress
-
-// None of the services' settings are set.
-fn with_saved(election: Str, uploads: [Upload], scene: fn()) {
-  scenarios.run(main, autostart: false, files: [("election.json", election)], () => {
-    for upload in uploads { write_file(upload.saved_as(), upload.file) }
-    scene()
-  })
-}
-
-fn run_progress(options: Str = "") -> CommandResult {
-  run_command("election.json state --progress {options}")
-}
-
-fn printed(lines: [Str]) -> CommandResult { CommandResult { stdout: lines.join("\n") + "\n" } }
 
 test "--progress prints a line for each contest, with its own precincts and ballots" {
   with_saved(wards_file, [north(), south(1, 90, 60)], () => {
@@ -1210,11 +1106,6 @@ fn send_in_results() {
   wait(3s)
 }
 
-fn stop(worker: HostProcess) {
-  worker.signal(:term)
-  expect worker.wait_for_exit(10s) is not none
-}
-
 test "whatever fails, no snapshot breaks a rule, and a later run finishes the work" {
   with_services(() => {
     simulate(() => {
@@ -1232,12 +1123,9 @@ test "whatever fails, each ward adds up in every snapshot, and a later run finis
   with_wards(() => {
     simulate(() => {
       worker = start_worker("--interval 1s")
-      for upload in [north(), Upload { ..south(1, 90, 60), delay_ms: 1500 }] {
-        Peers.collection.add(upload)
-      }
-
+      Peers.collection.add_all([north(), Upload { ..south(1, 90, 60), delay_ms: 1500 }])
       wait(500ms)
-      for upload in [south(2, 60, 90), harbor()] { Peers.collection.add(upload) }
+      Peers.collection.add_all([south(2, 60, 90), harbor()])
       wait(2s)
       stop(worker)
     })
@@ -1251,7 +1139,7 @@ test "whatever fails, each ward adds up in every snapshot, and a later run finis
 // The later run can't fetch anything again, so it shows what was really on disk.
 test "whatever fails, a file that was counted outlasts a power cut" {
   with_services(() => {
-    for upload in [sound("p1", 1, 10), unsound("p2", 1, 200)] { Peers.collection.add(upload) }
+    Peers.collection.add_all([sound("p1", 1, 10), unsound("p2", 1, 200)])
     set_peer("publishing", :down, optional: true)
     log = simulate(() => {
       worker = start_worker()
@@ -1271,7 +1159,7 @@ test "whatever fails, a file that was counted outlasts a power cut" {
 
 test "whatever fails, neither a damaged file nor a second one changes a public revision" {
   with_services(() => {
-    for upload in [sound("p1", 1, 10), sound("p2", 1, 200)] { Peers.collection.add(upload) }
+    Peers.collection.add_all([sound("p1", 1, 10), sound("p2", 1, 200)])
     first = start_worker("--interval 1s")
     expect_public("p1@1 p2@1 Ada=210")
     stop(first)

@@ -34,6 +34,8 @@ pub fn FakeCollection.history(self) -> List<Upload> { @withdrawn + @uploads }
 
 pub fn FakeCollection.add(edit self, take upload: Upload) { @uploads.push(upload) }
 
+pub fn FakeCollection.add_all(edit self, uploads: [Upload]) { @uploads.extend(uploads) }
+
 // Breaks the service's promise that a file never changes.
 pub fn FakeCollection.reissue(edit self, take upload: Upload) {
   @withdrawn.extend(@uploads.filter(one => one.precinct == upload.precinct))
