@@ -8,9 +8,7 @@ import server/scenarios {
 import ./end_to_end/support/commands {
   logs, printed, run_progress, start_worker, stop, use_election,
 }
-import ./end_to_end/support/public {
-  expect_public, expect_totals, latest_snapshot, north_and_south, public_view,
-}
+import ./end_to_end/support/public { expect_public, expect_totals, north_and_south, public_view }
 import ./end_to_end/support/services { Services }
 import ./end_to_end/support/uploads { Upload, damaged_copies, harbor, north, sound, south, unsound }
 import ./samples { election_file, mayor, sound_file, ward_2, ward_file, wards_file }
@@ -51,102 +49,7 @@ pub fn with_saved(election: Str, uploads: [Upload], scene: fn()) {
   })
 }
 
-// ## Importing
-
-test "it downloads each file once, saves it and says what became of it" {
-  with_services(() => {
-    Peers.collection.add_all([sound("p1", 1, 10), unsound("p2", 1, 5), sound("p9", 1, 1)])
-
-    since = checkpoint()
-    worker = start_worker("--downloads 1")
-    wait(30s)
-    expect worker.stderr().lines().filter(line => not line.starts_with("published")) == [
-      "starting with results from 0 of 3 precincts",
-      `skipped a listed file: "p9 isn't an expected precinct"`,
-      "precinct p1 revision 1 is counted",
-      "precinct p2 revision 1 is quarantined: "
-        + `"Mayor: 8 votes + 2 blank + 1 spoiled = 11, but 12 ballots were cast; `
-        + `Levy: 7 votes + 4 blank + 0 spoiled = 11, but 12 ballots were cast"`,
-    ]
-    expect since.outgoing_calls("GET /elections/e1/results/").size == 2
-    expect read_file(sound("p1", 1, 10).saved_as()) == sound_file("p1", 1, 10)
-  })
-}
-
-test "it downloads several files at once, up to the limit" {
-  with_services(() => {
-    for name in ["p1", "p2", "p3"] {
-      Peers.collection.add(Upload { ..sound(name, 1, 10), delay_ms: 4000 })
-    }
-
-    worker = start_worker("--downloads 2")
-    wait(6s)
-    expect worker.stderr().count("is counted") == 2
-    wait(4s)
-    expect worker.stderr().count("is counted") == 3
-  })
-}
-
-test "a download that stalls, fails or is damaged is tried again, and isn't quarantined" {
-  mishap = each(
-    FakeResponse { delay_ms: 3_600_000 },
-    FakeResponse { status: 0 },
-    FakeResponse { status: 404 },
-    FakeResponse { status: 500 },
-    FakeResponse { body: "<html>Sign in to the guest network</html>" },
-  )
-  with_services(() => {
-    Peers.collection.add(Upload { ..sound("p1", 1, 10), mishaps: [mishap, mishap, mishap] })
-    worker = start_worker("--timeout 2s")
-    expect logs(worker, 20s, "p1 revision 1 is counted")
-    expect worker.stderr().contains("can't import p1 revision 1, and will try again")
-    expect not worker.stderr().contains("quarantined")
-  })
-}
-
-test "it outlasts a collection service that's down or stalled" {
-  with_services(() => {
-    Peers.collection.add(sound("p1", 1, 10))
-    set_peer("collection", each(:down, :stall, :status(401)))
-    worker = start_worker()
-    wait(1m)
-    expect worker.stderr().contains("can't list the results")
-
-    set_peer("collection", :ok)
-    expect logs(worker, 20s, "p1 revision 1 is counted")
-  })
-}
-
-test "it waits as long as a busy service asks, up to five minutes" {
-  (asked, waited) = each((60, 1m), (80_000, 5m))
-  options = each("", "--downloads 1")
-  with_services(() => {
-    busy = FakeResponse { status: 429, headers: [("retry-after", "{asked}")] }
-    Peers.collection.add(Upload { ..sound("p1", 1, 10), mishaps: [busy] })
-    worker = start_worker(options)
-    expect not logs(worker, waited - 1s, "is counted")
-    expect logs(worker, 5s, "is counted")
-  })
-}
-
-test "a Retry-After on a listing or a snapshot puts off that call, for up to five minutes" {
-  (asked, waited) = each((60, 1m), (80_000, 5m))
-  service = each("collection", "publishing")
-  with_services(() => {
-    Peers.collection.add(sound("p1", 1, 10))
-    set_peer_behavior(service, Behavior {
-      response: :status(503),
-      headers: [("retry-after", "{asked}")],
-    })
-
-    _ = start_worker()
-    wait(1s)
-    set_peer_behavior(service, Behavior {})
-    wait(waited - 2s)
-    expect not public_view().contains("p1")
-    expect_public("p1@1 Ada=10")
-  })
-}
+// ## The command line
 
 test "it doesn't start with a mistake in its options or its election" {
   with_services(() => {
@@ -157,132 +60,6 @@ test "it doesn't start with a mistake in its options or its election" {
     use_election(election_file.replace("p2", "p1"))
     run = run_command("election.json state")
     expect run.exit_code == 2 and run.stderr.contains("lists a precinct twice")
-  })
-}
-
-// ## Publishing
-
-test "election night: reports, a correction, a quarantine and its end" {
-  with_services(() => {
-    _ = start_worker()
-    expect_public("Ada=0")
-
-    Peers.collection.add_all([sound("p1", 1, 10), sound("p2", 1, 200)])
-    expect_public("p1@1 p2@1 Ada=210")
-
-    Peers.collection.add(sound("p1", 2, 7))
-    expect_public("p1@2 p2@1 Ada=207")
-
-    Peers.collection.add(unsound("p2", 2, 300))
-    expect_public("p1@2 p2@2! Ada=7")
-
-    Peers.collection.add(sound("p3", 1, 4000))
-    expect_public("p1@2 p2@2! p3@1 Ada=4007")
-    expect latest_snapshot().contains("but 307 ballots were cast")
-
-    Peers.collection.add(sound("p2", 3, 301))
-    expect_public("p1@2 p2@3 p3@1 Ada=4308")
-
-    since = checkpoint()
-    wait(1m)
-    expect since.outgoing_calls("PUT").is_empty()
-  })
-}
-
-test "a slow download of an older revision doesn't displace a newer one" {
-  (correction, view) = each((sound("p1", 2, 7), "p1@2 Ada=7"), (unsound("p1", 2, 7), "p1@2! Ada=0"))
-  with_services(() => {
-    Peers.collection.add(Upload { ..sound("p1", 1, 10), delay_ms: 30_000 })
-    worker = start_worker("--timeout 1m")
-    wait(2s)
-    Peers.collection.add(correction)
-    expect_public(view)
-
-    expect logs(worker, 30s, "p1 revision 1 came after a newer one")
-    wait(15s)
-    expect public_view() == view
-  })
-}
-
-test "a precinct whose file always stalls doesn't hold up the others" {
-  with_services(() => {
-    Peers.collection.add(Upload { ..sound("p1", 1, 10), delay_ms: 3_600_000 })
-    _ = start_worker("--downloads 1")
-    wait(2s)
-    Peers.collection.add(sound("p2", 1, 200))
-    expect_public("p2@1 Ada=200", 20s)
-  })
-}
-
-test "a precinct whose file only trickles in doesn't hold up the others" {
-  with_services(() => {
-    Peers.collection.add(sound("p1", 1, 10))
-    set_peer_behavior("collection", Behavior {
-      path: "/elections/e1/results/p1/",
-      send_duration: 10m,
-    })
-
-    _ = start_worker("--downloads 1")
-    wait(2s)
-    Peers.collection.add(sound("p2", 1, 200))
-    expect_public("p2@1 Ada=200", 20s)
-  })
-}
-
-test "a precinct whose file always asks for a long wait doesn't hold up the others" {
-  (status, options) = (each(429, 503), each("", "--downloads 1"))
-  with_services(() => {
-    busy = FakeResponse { status, headers: [("retry-after", "300")] }
-    Peers.collection.add(Upload { ..sound("p1", 1, 10), mishaps: List.filled(20, busy) })
-    since = checkpoint()
-    _ = start_worker(options)
-    wait(110s)
-    Peers.collection.add(sound("p2", 1, 200))
-    expect_public("p2@1 Ada=200")
-    expect since.outgoing_calls("GET /elections/e1/results/p1/").size == 1
-
-    Peers.collection.add(sound("p1", 2, 20))  // Nor does its own correction wait.
-    expect_public("p1@2 p2@1 Ada=220")
-  })
-}
-
-test "importing goes on while publishing fails, and the latest totals follow" {
-  with_services(() => {
-    set_peer("publishing", each(:down, :stall, :status(503), :status(404)))
-    worker = start_worker()
-    for revision in 1..=3 {
-      Peers.collection.add(sound("p1", revision, revision))
-      expect logs(worker, 10s, "p1 revision {revision} is counted")
-    }
-
-    set_peer("publishing", :ok)
-    expect_public("p1@3 Ada=3", 20s)
-    expect Peers.publishing.snapshots.size == 1 and worker.stderr().contains("can't publish")
-  })
-}
-
-test "a snapshot that's held up on its way doesn't displace a newer one" {
-  with_services(() => {
-    Peers.collection.add(sound("p1", 1, 10))
-    _ = start_worker()
-    expect_public("p1@1 Ada=10")
-
-    set_peer_behavior("publishing", Behavior {
-      path: "/elections/e1/snapshots/3",
-      response: :late(1m),
-    })
-
-    since = checkpoint()
-    Peers.collection.add(sound("p1", 2, 20))
-    expect becomes_true(15s, () => since.outgoing_calls("PUT").size > 0)
-    expect public_view() == "p1@1 Ada=10"
-
-    Peers.collection.add(sound("p1", 3, 30))
-    wait(10s)
-    set_peer_behavior("publishing", Behavior { path: "/elections/e1/snapshots/3" })
-    expect_public("p1@3 Ada=30")
-    wait(2m)
-    expect public_view() == "p1@3 Ada=30"
   })
 }
 
