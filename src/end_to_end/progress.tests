@@ -1,4 +1,5 @@
 // What `--progress` prints, and that it only reads.
+import json
 import server/scenarios {
   CommandResult, HostProcess, Peers, checkpoint, main_host, run_command, set_disk_fault,
   start_command, wait, write_file,
@@ -39,6 +40,32 @@ test "--progress doesn't count a precinct with a bad count, even by an earlier r
   with_saved(election_file, uploads, () => {
     expect run_progress()
       == printed(["Mayor: 33% counted, 10 ballots", "Levy: 33% counted, 10 ballots"])
+  })
+}
+
+test "--progress doesn't count a precinct whose correction has an extra field" {
+  file = sound_file("p1", 2, 95).replace(`"contests"`, `"sent": "20:15", "contests"`)
+  uploads = [sound("p1", 1, 94), Upload { precinct: "p1", revision: 2, file }, sound("p2", 1, 4)]
+  with_saved(election_file, uploads, () => {
+    expect run_progress()
+      == printed(["Mayor: 33% counted, 10 ballots", "Levy: 33% counted, 10 ballots"])
+  })
+}
+
+test "--progress counts an unsplit precinct whose file has an empty set of parts" {
+  file = sound_file("p1", 1, 94).replace(`"contests"`, `"splits": {}, "contests"`)
+  uploads = [Upload { precinct: "p1", revision: 1, file }, sound("p2", 1, 4)]
+  with_saved(election_file, uploads, () => {
+    expect run_progress()
+      == printed(["Mayor: 67% counted, 110 ballots", "Levy: 67% counted, 110 ballots"])
+  })
+}
+
+test "--progress ignores a newer file that has no hash in its name" {
+  with_saved(election_file, [sound("p1", 1, 94)], () => {
+    write_file("state/e1/p1.2.json", sound_file("p1", 2, 24))
+    expect run_progress()
+      == printed(["Mayor: 33% counted, 100 ballots", "Levy: 33% counted, 100 ballots"])
   })
 }
 
@@ -87,6 +114,24 @@ test "--progress rounds a half up, and keeps the election file's order" {
   with_saved(election, [Upload { precinct: "p1", revision: 1, file }], () => {
     expect run_progress()
       == printed(["Sheriff: 13% counted, 1 ballot", "Levy: 17% counted, 1 ballot"])
+  })
+}
+
+test "--progress reads 99% with 199 precincts of 200" {
+  names = List.filled_by(200, at => "p{at}")
+  election = election_file.replace(`["p1", "p2", "p3"]`, json.encode(names))
+  with_saved(election, names[..199].map(name => sound(name, 1, 4)), () => {
+    expect run_progress()
+      == printed(["Mayor: 99% counted, 1990 ballots", "Levy: 99% counted, 1990 ballots"])
+  })
+}
+
+test "--progress keeps a contest's name on one line" {
+  file = sound_file("p1", 1, 94).replace("Mayor", `M\nN`)
+  election = election_file.replace("Mayor", `M\nN`)
+  with_saved(election, [Upload { precinct: "p1", revision: 1, file }], () => {
+    expect run_progress()
+      == printed(["M\u{FFFD}N: 33% counted, 100 ballots", "Levy: 33% counted, 100 ballots"])
   })
 }
 
@@ -151,6 +196,24 @@ test "--progress refuses a faulty election file as the worker does" {
     run = run_progress()
     expect run.exit_code == 2 and run.stdout == "" and run.stderr.contains("lists ridge")
     expect run == run_command("election.json state")
+  })
+}
+
+test "--progress refuses a null district, and precincts that differ only by case" {
+  (part, slip, problem) = each(
+    (`"Ben"]`, `"Ben"], "precincts": null`, "null"),
+    (`"p2"`, `"P1"`, "lists a precinct twice"),
+  )
+  with_saved(election_file.replace(part, slip), [sound("p1", 1, 94)], () => {
+    run = run_progress()
+    expect run.exit_code == 2 and run.stdout == "" and run.stderr.contains(problem)
+  })
+}
+
+test "--progress refuses an invalid option, though it wouldn't use its value" {
+  with_saved(election_file, [sound("p1", 1, 94)], () => {
+    run = run_progress("--downloads 0")
+    expect run.exit_code == 2 and run.stdout == "" and run.stderr.contains("--downloads")
   })
 }
 
