@@ -110,6 +110,24 @@ test "importing goes on while publishing fails, and the latest totals follow" {
   })
 }
 
+test "a failed fetch of the latest snapshot isn't taken to mean that nothing is public" {
+  status = each(500, 403)
+  path = "/elections/e1/snapshots/latest"
+  with_services(() => {
+    Peers.collection.add(sound("p1", 1, 10))
+    set_peer_behavior("publishing", Behavior { path, response: :status(status) })
+    since = checkpoint()
+    worker = start_worker()
+    wait(1m)
+    expect worker.stderr().contains("can't publish, and will try again")
+    expect since.outgoing_calls("PUT").is_empty()
+
+    set_peer_behavior("publishing", Behavior { path })  // The service now answers with 404.
+    expect_public("p1@1 Ada=10")
+    expect since.outgoing_calls("PUT").size == 1
+  })
+}
+
 test "a snapshot that's held up on its way doesn't displace a newer one" {
   with_services(() => {
     Peers.collection.add(sound("p1", 1, 10))
