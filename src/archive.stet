@@ -7,7 +7,7 @@ import file_details
 import io
 import system { FileTime }
 import ./election { Election }
-import ./results { FileId, Revision }
+import ./results { FileId, Revision, RevisionId }
 import ./tally { Tally }
 
 pub type Archive { folder: Path }
@@ -67,6 +67,7 @@ pub fn Archive.list(self) -> Contents { Contents.of(io.list_names(@folder)) }
 
 // Waits for any other worker to finish saving. Returns none on a disk that has no locks.
 pub fn Archive.lock(self) -> io.Lock? {
+  // Without the slash, locking a folder that has been removed would put an empty file in its place.
   io.lock("{@folder}/") catch io.Error { reason: :unsupported, .. } { none }
 }
 
@@ -215,14 +216,14 @@ fn Contents.of(names: [Text]) -> Contents {
   Contents { files, size: names.size }
 }
 
-pub fn Contents.under(self, precinct: Str, revision: Revision) -> List<FileId> {
-  files = @files.get(precinct) else return []
-  files.filter(id => id.revision == revision)
+pub fn Contents.under(self, wanted: RevisionId) -> List<FileId> {
+  files = @files.get(wanted.precinct) else return []
+  files.filter(id => id.revision == wanted.revision)
 }
 
 fn Contents.newest_of(self, precinct: Str) -> List<FileId> {
   newest = @files.get(precinct)?.max_by(id => id.revision) else return []
-  @under(precinct, newest.revision)
+  @under(newest.revision_id())
 }
 
 fn file_name(id: FileId) -> Text { "{id.precinct}.{id.revision}.{id.sha256}.json" }

@@ -74,7 +74,7 @@ fn Importer.settle_from_folder(self, files: [FileId]) -> List<FileId> {
   found = @saved.list() catch _ { return copy files }  // Each save will then say what's wrong.
   var rest = List<FileId>()
   for id in files {
-    match @saved.rival_of(id, found.under(id.precinct, id.revision)) {
+    match @saved.rival_of(id, found.under(id.revision_id())) {
       some(first) => @give_way(id, first)
       none => rest.push(id)
     }

@@ -5,15 +5,15 @@ import error
 import io
 import tasks
 import ./archive { Archive, Contents }
-import ./results { FileId, Revision }
+import ./results { FileId, RevisionId }
 
 type State = closed | open(Contents) | failed(io.Error)
 
 pub type Lease {
   state: State = :closed,
   is_asked_for: Bool = false,
-  saving: Set<(Text, Revision)> = Set(),
-  touched: Set<(Text, Revision)> = Set(),  // the revisions for which the listing may be out of date
+  saving: Set<RevisionId> = Set(),   // the revisions whose saves are under way
+  touched: Set<RevisionId> = Set(),  // the revisions for which the listing may be out of date
 }
 
 pub fn Lease.new() -> Lease { Lease {} }
@@ -72,6 +72,8 @@ fn Lease.open(edit self, take state: State) {
 // Returns whether no save is under way.
 fn Lease.close(edit self) -> Bool {
   @state = :closed
+
+  // The next listing will show the saves that have ended, but may miss those that are under way.
   @touched = @saving
   @saving.is_empty()
 }
@@ -79,13 +81,13 @@ fn Lease.close(edit self) -> Bool {
 // Returns none if this save has to wait for the next listing.
 fn Lease.enter(edit self, id: FileId) -> List<FileId>? fails io.Error {
   if @state is :failed(e) { fail e }
-  if @state is :open(found) and @touched.add((id.precinct, id.revision)) {
-    @saving.add((id.precinct, id.revision))
-    return found.under(id.precinct, id.revision)
+  if @state is :open(found) and @touched.add(id.revision_id()) {
+    @saving.add(id.revision_id())
+    return found.under(id.revision_id())
   }
 
   @is_asked_for = true
   none
 }
 
-fn Lease.leave(edit self, id: FileId) { @saving.swap_remove((id.precinct, id.revision)) }
+fn Lease.leave(edit self, id: FileId) { @saving.swap_remove(id.revision_id()) }

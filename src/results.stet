@@ -7,11 +7,18 @@ import ./election { Contest, Election, part_votes, precinct_votes }
 // A precinct numbers its files from 1, and each correction has a higher number.
 pub type Revision = Int where it >= 1
 
+// One revision of one precinct. Only one file may stand under it, though several may be offered.
+pub data RevisionId { precinct: Text, revision: Revision }
+
 // Names one result file exactly. The hash is in lower-case hex.
 pub data FileId is Json { precinct: Text, revision: Revision, sha256: Text }
 
 pub fn FileId.of(precinct: Str, revision: Revision, file: [u8]) -> FileId {
   FileId { precinct, revision, sha256: codec.hex(sha256.sha256(file)) }
+}
+
+pub fn FileId.revision_id(self) -> RevisionId {
+  RevisionId { precinct: @precinct, revision: @revision }
 }
 
 pub fn FileId.names(self, file: [u8]) -> Bool { @sha256 == codec.hex(sha256.sha256(file)) }

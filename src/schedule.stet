@@ -1,6 +1,6 @@
 // Decides which file to download next, and when to try a failed one again.
 import backoff
-import ./results { FileId, Revision }
+import ./results { FileId, RevisionId }
 
 pub const first_retry_delay = 1s
 const longest_retry_delay = 30s
@@ -9,7 +9,7 @@ data Turn { due: MonotonicTime, failures: Size = 0 }
 
 // A file can be running and no longer wanted, if a correction was listed during its download.
 // `running` leaves out the hash, so that two files with one revision number can't race.
-pub type Schedule { wanted: Map<FileId, Turn> = Map(), running: Set<(Text, Revision)> = Set() }
+pub type Schedule { wanted: Map<FileId, Turn> = Map(), running: Set<RevisionId> = Set() }
 
 pub fn Schedule.new() -> Schedule { Schedule {} }
 
@@ -40,10 +40,9 @@ pub fn Schedule.start(edit self, now: MonotonicTime) -> FileId? {
   }
 
   // Only the revision that's handed out is marked as being fetched.
-  claim every key: (Text, Revision) {
+  claim every key: RevisionId {
     @running.has(key)
-      == ((old @running).has(key)
-        or (result is some(chosen) and key == (chosen.precinct, chosen.revision)))
+      == ((old @running).has(key) or (result is some(chosen) and key == chosen.revision_id()))
   }
 
   claim identical(@wanted, old @wanted)
@@ -60,14 +59,14 @@ pub fn Schedule.start(edit self, now: MonotonicTime) -> FileId? {
       is_ready(self, chosen, now) and @wanted[chosen] == first
     }
 
-    if turn.due > now or @running.has((file.precinct, file.revision)) { continue }
+    if turn.due > now or @running.has(file.revision_id()) { continue }
     if turn.failures > 0 and best is some((_, other)) and other.due <= turn.due { continue }
     best = (file, turn)
     if turn.failures == 0 { break }
   }
 
   (file, _) = try best
-  @running.add((file.precinct, file.revision))
+  @running.add(file.revision_id())
   file
 }
 
@@ -75,7 +74,7 @@ pub fn Schedule.finish(edit self, file: FileId) {
   claim not @wanted.has(file) and delays_no_other(old self, self, file)
   claim frees_only(old self, self, file)
 
-  @running.swap_remove((file.precinct, file.revision))
+  @running.swap_remove(file.revision_id())
   _ = @wanted.swap_remove(file)
 }
 
@@ -86,7 +85,7 @@ pub fn Schedule.retry_later(edit self, file: FileId, now: MonotonicTime, request
 
   claim if (old @wanted).has(file) { is_ready(self, file, now + max(30s, requested)) }
 
-  @running.swap_remove((file.precinct, file.revision))
+  @running.swap_remove(file.revision_id())
   edit turn = @wanted.get(file) else return
   turn.failures += 1
   usual = backoff.delay_after(turn.failures, first_retry_delay, longest_retry_delay)
@@ -98,7 +97,7 @@ pub fn Schedule.retry_later(edit self, file: FileId, now: MonotonicTime, request
 spec fn is_ready(schedule: Schedule, file: FileId, now: MonotonicTime) -> Bool {
   schedule.wanted.get(file) is some(turn)
     and turn.due <= now
-    and not schedule.running.has((file.precinct, file.revision))
+    and not schedule.running.has(file.revision_id())
 }
 
 spec fn delays_no_other(was: Schedule, now: Schedule, file: FileId) -> Bool {
@@ -109,8 +108,8 @@ spec fn delays_no_other(was: Schedule, now: Schedule, file: FileId) -> Bool {
 
 // The file's revision is no longer marked as being fetched, and the others are as they were.
 spec fn frees_only(was: Schedule, now: Schedule, file: FileId) -> Bool {
-  every key: (Text, Revision) {
-    now.running.has(key) == (was.running.has(key) and key != (file.precinct, file.revision))
+  every key: RevisionId {
+    now.running.has(key) == (was.running.has(key) and key != file.revision_id())
   }
 }
 
