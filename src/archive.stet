@@ -71,10 +71,15 @@ pub fn Archive.lock(self) -> io.Lock? {
   io.lock("{@folder}/") catch io.Error { reason: :unsupported, .. } { none }
 }
 
-// The file that stands among those that were found under this one's revision, if it's another.
-pub fn Archive.rival_of(self, id: FileId, found: [FileId]) -> FileId? {
-  first = try @first_of(found)
-  if first == id { none } else { first }
+// Which of the files under one revision came first, and so stands: the earliest modified, and then
+// the lowest hash. One that can't be looked up comes last.
+pub fn Archive.first_of(self, files: [FileId]) -> FileId? {
+  if files.size < 2 { return files.first() }
+
+  files.min_by(id => {
+    stat = io.stat(@path(id)) catch _ { none }
+    (stat is none, stat?.modified else FileTime.from_seconds(0), id.sha256[..])
+  })
 }
 
 // Whoever put the file there may not have synced it.
@@ -164,39 +169,28 @@ fn Archive.tally_of(self, names: [Text], expected: Election, if_damaged: LogLine
   var restored = Tally(expected)
   for precinct in expected.precincts {
     files = found.newest_of(precinct)
-    id = @first_of(files) else continue
+    first = @first_of(files) else continue
     for other in files {
-      if other != id {
-        Log.line("{file_name(other)} is ignored, since {file_name(id)} came first")
+      if other != first {
+        Log.line("{file_name(other)} is ignored, since {file_name(first)} came first")
       }
     }
 
-    file = @read(id) catch e {
+    file = @read(first) catch e {
       Log.line("a saved file can't be read, and {if_damaged}: {e}")
-      restored.note_damaged(id)
+      restored.note_damaged(first)
       continue
     }
 
-    if id.names(file) {
-      _ = restored.receive(id.precinct, id.revision, file)
+    if first.names(file) {
+      _ = restored.receive(first.precinct, first.revision, file)
     } else {
-      Log.line("the saved file {file_name(id)} has changed, and {if_damaged}")
-      restored.note_damaged(id)
+      Log.line("the saved file {file_name(first)} has changed, and {if_damaged}")
+      restored.note_damaged(first)
     }
   }
 
   restored
-}
-
-// Which of the files under one revision stands: the earliest modified, and then the lowest hash.
-// One that can't be looked up gives way to one that can.
-fn Archive.first_of(self, files: [FileId]) -> FileId? {
-  if files.size < 2 { return files.first() }
-
-  files.min_by(id => {
-    stat = io.stat(@path(id)) catch _ { none }
-    (stat is none, stat?.modified else FileTime.from_seconds(0), id.sha256[..])
-  })
 }
 
 fn Archive.read(self, id: FileId) -> List<u8> { io.read(@path(id)) }

@@ -1,4 +1,11 @@
 // Watches the collection service, and brings each new revision into the county's tally.
+//
+// If several files come under one revision, the first to be saved stands. A listed file is checked
+// against that rule three times, since another worker may save its own at any moment:
+// 1. `plan_downloads` skips it if the tally has another file under its revision.
+// 2. `settle_from_folder` looks in the folder before it's fetched.
+// 3. `save_if_first` looks there again before it's saved, under the lock that lease.stet holds.
+// `Archive.first_of` says which of the folder's files came first, and `give_way` takes that one.
 import error
 import tasks
 import ./archive { Archive }
@@ -48,7 +55,7 @@ fn Importer.keep_listing(self, interval: Duration) {
 
 fn Importer.plan_downloads(self) {
   listing = @source.list(@expected)
-  for problem in listing.skipped { skip(problem) }
+  for problem in listing.skipped { log_skipped(problem) }
 
   var unseen = List<FileId>()
   for id in listing.latest {
@@ -56,8 +63,9 @@ fn Importer.plan_downloads(self) {
       :needed => unseen.push(id)
       :held => {}
       // The service may just be lagging, but the folder may also hold a rehearsal's files.
-      :outdated => skip("{id.precinct} revision {id.revision} is older than the one that's saved")
-      :conflicting => skip_second(id)
+      :outdated =>
+        log_skipped("{id.precinct} revision {id.revision} is older than the one that's saved")
+      :conflicting => log_second_file(id)
     }
   }
 
@@ -74,16 +82,14 @@ fn Importer.settle_from_folder(self, files: [FileId]) -> List<FileId> {
   found = @saved.list() catch _ { return copy files }  // Each save will then say what's wrong.
   var rest = List<FileId>()
   for id in files {
-    match @saved.rival_of(id, found.under(id.revision_id())) {
-      some(first) => @give_way(id, first)
-      none => rest.push(id)
-    }
+    first = @saved.first_of(found.under(id.revision_id())) else id
+    if first == id { rest.push(id) } else { @give_way(id, first) }
   }
 
   rest
 }
 
-// Counts the folder's file in place of the listed one. If that fails, the next listing tries again.
+// Takes the folder's file in place of the listed one. If that fails, the next listing tries again.
 fn Importer.give_way(self, listed: FileId, first: FileId) {
   // As with a download, only what has the right hash and is safely on disk is counted.
   claim before County.receive(precinct, revision, contents) {
@@ -93,18 +99,18 @@ fn Importer.give_way(self, listed: FileId, first: FileId) {
       and Archive.sync(_, first) returned _
   }
 
-  skip_second(listed)
+  log_second_file(listed)
   if County.standing(first) is not :needed { return }
 
   file = @saved.recover(first) catch e {
     if not tasks.is_canceled() {
-      skip("the file that came first can't be used: {e.unquoted()}")
+      log_skipped("the file that came first can't be used: {e.unquoted()}")
     }
 
     return
   }
 
-  count(first, file)
+  judge_and_log(first, file)
 }
 
 fn Importer.keep_downloading(self) {
@@ -147,26 +153,31 @@ fn Importer.import_file(self, id: FileId) fails error.Error {
   if County.standing(id) is not :needed { return }
 
   file = @source.download(id)
-  rival = @save_unless_taken(id, file) catch e { fail error.other("it can't be saved: {e}") }
-  if rival is some(first) { @give_way(id, first) } else { count(id, file) }
+  first = @save_if_first(id, file) catch e { fail error.other("it can't be saved: {e}") }
+  if first == id { judge_and_log(id, file) } else { @give_way(id, first) }
 }
 
-// Returns the file that has this revision already, if it's another.
-fn Importer.save_unless_taken(self, id: FileId, file: [u8]) -> FileId? {
+// Saves the download unless the folder has another file that came first. Returns the one that
+// stands.
+fn Importer.save_if_first(self, id: FileId, file: [u8]) -> FileId {
   // Nothing is saved beside a file that came first.
   claim before Archive.save(_, name, _) {
     any lease.wait_to_save(wanted) returned permit {
-      wanted == name and Archive.rival_of(_, name, permit.found) returned none
+      wanted == name
+        and any Archive.first_of(_, files) returned first {
+          files == permit.found and (first is none or first == name)
+        }
     }
   }
 
   permit = lease.wait_to_save(id)
-  rival = @saved.rival_of(id, permit.found)
-  if rival is none { @saved.save(id, file) }
-  rival
+  first = @saved.first_of(permit.found) else id
+  if first == id { @saved.save(id, file) }
+  first
 }
 
-fn count(id: FileId, file: [u8]) {
+// Gives a saved file to the tally, which counts it or quarantines its precinct.
+fn judge_and_log(id: FileId, file: [u8]) {
   name: LogLine = "precinct {id.precinct} revision {id.revision}"
   match County.receive(id.precinct, id.revision, file)?.verdict {
     some(:sound(_)) => Log.line("{name} is counted")
@@ -177,13 +188,14 @@ fn count(id: FileId, file: [u8]) {
   }
 }
 
-fn skip_second(id: FileId) {
-  skip(
+fn log_second_file(id: FileId) {
+  log_skipped(
     "{id.precinct} revision {id.revision} isn't the file that first had that number"
       + ", and has to be sent as a new revision"
   )
 }
 
-fn skip(problem: Text) {
+// Every listing repeats its problems, so each is logged only once.
+fn log_skipped(problem: Text) {
   if Warnings.add(problem) { Log.line("skipped a listed file: {problem}") }
 }
