@@ -18,6 +18,9 @@ pub fn FileId.of(precinct: Str, revision: Revision, file: [u8]) -> FileId {
 }
 
 pub fn FileId.revision_id(self) -> RevisionId {
+  // The schedule's claims rely on this, as its code does.
+  claim result.precinct == @precinct and result.revision == @revision
+
   RevisionId { precinct: @precinct, revision: @revision }
 }
 
