@@ -43,6 +43,9 @@ claim never uses County.receive except [Importer.import_file, Importer.give_way,
 claim never uses files except [files.read, io.sync, Archive.open, Archive.lock, Archive.save]
 claim never uses Publishing.put except [publisher.publish]
 
+// No download is saved without the check for another file under its revision.
+claim never uses Archive.save except [Importer.save_if_first]
+
 claim never uses network except [
   Collection.list,
   Collection.download,
