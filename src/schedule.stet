@@ -59,8 +59,9 @@ pub fn Schedule.start(edit self, now: MonotonicTime) -> FileId? {
       is_ready(self, chosen, now) and @wanted[chosen] == first
     }
 
-    if turn.due > now or @running.has(file.revision_id()) { continue }
+    if turn.due > now { continue }
     if turn.failures > 0 and best is some((_, other)) and other.due <= turn.due { continue }
+    if @running.has(file.revision_id()) { continue }  // This test costs the most, so it comes last.
     best = (file, turn)
     if turn.failures == 0 { break }
   }
