@@ -137,29 +137,29 @@ pub fn judge(expected: Election, precinct: Str, revision: Revision, file: [u8]) 
 }
 
 const misfiled = "the file is marked as another precinct or revision"
-const not_voted_in = "the precinct doesn't vote in this contest"
 
-// `misshapen` has the file's contests that couldn't be read into `figures`.
-fn fault(figures: Figures, expected: Election, misshapen: Map<Text, RawJson> = Map()) -> Text? {
-  claim (result is none) == (misshapen.is_empty() and is_sound(figures, expected))
+fn fault(figures: Figures, expected: Election) -> Text? {
+  claim (result is none) == is_sound(figures, expected)
 
+  fault_in_file(figures, expected, figures.contests.size, contest => fault_in(figures, contest))
+}
+
+// Ranks a file's faults. It leaves the contests to `fault_in_contest`, so that it also serves for a
+// file whose contests can't all be read.
+fn fault_in_file(
+  figures: Figures,
+  expected: Election,
+  contests_in_file: Size,
+  fault_in_contest: fn(Contest) -> Text?,
+) -> Text? {
   if fault_in_parts(figures, expected) is some(reason) { return reason }
 
   // The reason gives every contest that's at fault, so that one correction can mend them all.
-  reasons = expected.contests.filter_map(contest => {
-    if misshapen.get(contest.name) is some(written) {
-      fault_in_misshapen(figures.precinct, contest, written)
-    } else {
-      fault_in(figures, contest)
-    }
-  })
-
+  reasons = expected.contests.filter_map(contest => fault_in_contest(contest))
   if not reasons.is_empty() { return reasons.join("; ") }
 
   on_ballot = expected.contests.count(contest => contest.is_voted_in(figures.precinct))
-  if figures.contests.size != on_ballot or not misshapen.is_empty() {
-    return "the file has a contest that isn't on the ballot"
-  }
+  if contests_in_file != on_ballot { return "the file has a contest that isn't on the ballot" }
 
   none
 }
@@ -191,29 +191,31 @@ fn fault_in_parts(figures: Figures, expected: Election) -> Text? {
 fn fault_in(figures: Figures, contest: Contest) -> Text? {
   claim (result is none) == is_sound_in(figures, contest)
 
+  found = figures.contests.get(contest.name) else return fault_in_entry(figures, contest, :absent)
+  fault_in_entry(figures, contest, :readable(found))
+}
+
+// What a file has under a contest's name.
+type Entry =
+  | absent
+  | shapeless                       // it isn't an object with an object of votes
+  | misshapen(read ContestOutline)  // it has a bad count, or the wrong fields
+  | readable(read ContestFigures)
+
+// Ranks a contest's faults, and gives the first.
+fn fault_in_entry(figures: Figures, contest: Contest, entry: Entry) -> Text? {
   if not contest.is_voted_in(figures.precinct) {
-    if not figures.contests.has(contest.name) { return none }
-    return "{contest.name}: {not_voted_in}"
+    if entry is :absent { return none }
+    return "{contest.name}: the precinct doesn't vote in this contest"
   }
 
-  found = figures.contests.get(contest.name) else return "{contest.name}: the contest is left out"
-  if fault_in_choices(found.votes, contest) is some(reason) { return reason }
-
-  var votes = 0
-  for at, choice in contest.choices {
-    invariant votes == contest.choices[..at].sum(done => votes_in(figures, contest.name, done))
-
-    votes += found.votes[choice]
+  match entry {
+    :absent => "{contest.name}: the contest is left out"
+    :shapeless => "{contest.name}: the contest must be an object, with an object of votes by choice"
+    :misshapen(found) => fault_in_choices(found.votes, contest) else fault_in_fields(found, contest)
+    :readable(found) => fault_in_choices(found.votes, contest)
+      else fault_in_sum(found, contest, figures.ballots_with(contest))
   }
-
-  accounted_for = votes + found.blank + found.spoiled
-  prove accounted_for == ballots_in(figures, contest)
-
-  cast = figures.ballots_with(contest)
-  if accounted_for == cast { return none }
-
-  "{contest.name}: {votes} votes + {found.blank} blank + {found.spoiled} spoiled = {accounted_for}"
-    + ", but {cast} ballots were cast"
 }
 
 fn fault_in_choices<Count>(votes: Map<Text, Count>, contest: Contest) -> Text? {
@@ -228,6 +230,15 @@ fn fault_in_choices<Count>(votes: Map<Text, Count>, contest: Contest) -> Text? {
   if votes.size == contest.choices.size { return none }
 
   "{contest.name}: the file has a choice that isn't on the ballot"
+}
+
+fn fault_in_sum(found: ContestFigures, contest: Contest, cast: Int) -> Text? {
+  votes = contest.choices.sum(choice => Int(found.votes[choice]))
+  accounted_for = votes + found.blank + found.spoiled
+  if accounted_for == cast { return none }
+
+  "{contest.name}: {votes} votes + {found.blank} blank + {found.spoiled} spoiled = {accounted_for}"
+    + ", but {cast} ballots were cast"
 }
 
 // ## Files that can't be read whole
@@ -254,40 +265,44 @@ fn why_unreadable(
   refusal: json.Error,
 ) -> Text {
   // Of a name that's repeated inside a contest, only this error says where it is.
-  if refusal.cause is :duplicate_name { return "the file can't be read: {refusal}" }
+  if refusal.cause is :duplicate_name { return unreadable(refusal) }
 
-  outline = json.decode_strict<Outline>(file) catch e { return "the file can't be read: {e}" }
+  outline = json.decode_strict<Outline>(file) catch e { return unreadable(e) }
   if outline.precinct != precinct or outline.revision != revision { return misfiled }
 
-  var contests = Map<Text, ContestFigures>(), misshapen = Map<Text, RawJson>()
-  for name, written in outline.contests {
-    contests[name] = json.decode_strict<ContestFigures>(written.text()) catch _ {
-      misshapen[name] = written
-      continue
-    }
-  }
-
-  figures = Figures {
+  without_contests = Figures {
     precinct,
     revision,
     ballots_cast: outline.ballots_cast,
     splits: outline.splits,
-    contests,
+    contests: Map(),
   }
 
-  fault(figures, expected, misshapen) else "the file can't be read: {refusal}"
+  reason = fault_in_file(without_contests, expected, outline.contests.size, contest => {
+    fault_as_written(without_contests, contest, outline.contests.get(contest.name))
+  })
+
+  reason else unreadable(refusal)
 }
 
-// The faults rank as in `fault_in`, with a bad count or field in place of a wrong sum.
-fn fault_in_misshapen(precinct: Text, contest: Contest, written: RawJson) -> Text {
-  if not contest.is_voted_in(precinct) { return "{contest.name}: {not_voted_in}" }
+fn unreadable(refusal: json.Error) -> Text { "the file can't be read: {refusal}" }
 
-  found = json.decode_strict<ContestOutline>(written.text(), ignores_unknown_names: true) catch _ {
-    return "{contest.name}: the contest must be an object, with an object of votes by choice"
+// Reads as much of one contest as it can.
+fn fault_as_written(figures: Figures, contest: Contest, written: read RawJson?) -> Text? {
+  raw = written else return fault_in_entry(figures, contest, :absent)
+  found = json.decode_strict<ContestFigures>(raw.text()) catch _ {
+    outline = json.decode_strict<ContestOutline>(raw.text(), ignores_unknown_names: true) catch _ {
+      return fault_in_entry(figures, contest, :shapeless)
+    }
+
+    return fault_in_entry(figures, contest, :misshapen(outline))
   }
 
-  if fault_in_choices(found.votes, contest) is some(reason) { return reason }
+  fault_in_entry(figures, contest, :readable(found))
+}
 
+// Says why a contest that has the right choices couldn't be read.
+fn fault_in_fields(found: ContestOutline, contest: Contest) -> Text {
   reason = contest.choices.filter_map(choice => fault_in_count(choice, found.votes[choice])).first()
     else fault_in_count("blank", found.blank)
     else fault_in_count("spoiled", found.spoiled)
