@@ -52,13 +52,11 @@ spec fn is_renamed(draft: Path, path: Path) -> Bool {
   any io.rename(from, to, durable) returned _ { from == draft and to == path and durable }
 }
 
-// Reads a file that this run didn't save, such as another worker's.
-pub fn Archive.recover(self, id: FileId) -> List<u8> {
+// Reads a file that this run didn't save, such as another worker's, so that it can be counted.
+pub fn Archive.read_and_sync(self, id: FileId) -> List<u8> {
   claim if succeeds { id.names(result) and Archive.sync(_, id) returned _ }
 
-  file = @read(id)
-  if not id.names(file) { fail io.error(@path(id), :changed) }
-
+  file = @read_intact(id) else fail io.error(@path(id), :changed)
   @sync(id)
   file
 }
@@ -94,7 +92,7 @@ fn Archive.sync(self, id: FileId) {
 }
 
 // The tally that a worker starts with.
-pub fn Archive.restore(self, expected: Election) -> Tally {
+pub fn Archive.restore_tally(self, expected: Election) -> Tally {
   // A power cut can't lose a file that was found, even if the run that saved it didn't sync its
   // name.
   claim if succeeds {
@@ -119,9 +117,9 @@ pub fn Archive.restore(self, expected: Election) -> Tally {
 }
 
 // The tally that a worker would start with, found without making or syncing any folder.
-pub fn Archive.peek(parent: Path, expected: Election) -> Tally {
-  // As in `restore`, it's `tally_of` all that's in the folder. It's only empty otherwise if the
-  // parent is there, and the election's folder isn't.
+pub fn Archive.peek_tally(parent: Path, expected: Election) -> Tally {
+  // As in `restore_tally`, it's `tally_of` all that's in the folder. It's only empty otherwise if
+  // the parent is there, and the election's folder isn't.
   claim if succeeds {
     any io.list_names(path) returned listed {
       own = Archive.under(parent, expected)
@@ -176,13 +174,13 @@ fn Archive.tally_of(self, names: [Text], expected: Election, if_damaged: LogLine
       }
     }
 
-    file = @read(first) catch e {
+    intact = @read_intact(first) catch e {
       Log.line("a saved file can't be read, and {if_damaged}: {e}")
       restored.note_damaged(first)
       continue
     }
 
-    if first.names(file) {
+    if intact is some(file) {
       _ = restored.receive(first.precinct, first.revision, file)
     } else {
       Log.line("the saved file {file_name(first)} has changed, and {if_damaged}")
@@ -191,6 +189,12 @@ fn Archive.tally_of(self, names: [Text], expected: Election, if_damaged: LogLine
   }
 
   restored
+}
+
+// Returns none if the file no longer has the hash in its name.
+fn Archive.read_intact(self, id: FileId) -> List<u8>? {
+  file = @read(id)
+  if id.names(file) { file } else { none }
 }
 
 fn Archive.read(self, id: FileId) -> List<u8> { io.read(@path(id)) }

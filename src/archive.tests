@@ -19,7 +19,7 @@ test "a later run gets each precinct's newest revision, sound or not" {
   saved.add("p2", 2, unsound_file("p2", 2, ada: 1))
   saved.add("p2", 1, sound_file("p2", 1, ada: 1))
 
-  reports = saved.restore(sample_election()).reports
+  reports = saved.restore_tally(sample_election()).reports
   expect reports.keys() == ["p1", "p2"]
   expect reports["p1"].revision == 10 and reports["p1"].verdict is some(:sound(_))
   expect reports["p2"].revision == 2 and reports["p2"].verdict is some(:unsound(_))
@@ -45,15 +45,15 @@ test "other files, and other elections, are left alone" {
     io.save("state/e1/{name}", "")
   }
 
-  expect saved.restore(sample_election()).reports.is_empty()
+  expect saved.restore_tally(sample_election()).reports.is_empty()
 }
 
 test "mending the election file lifts a quarantine that it caused" {
   misspelled = json.decode<Election>(samples.election_file.replace("Ada", "Adda"))
   saved = Archive.open("state", misspelled)
   saved.add("p1", 1, sound_file("p1", 1, ada: 1))
-  expect saved.restore(misspelled).reports["p1"].verdict is some(:unsound(_))
-  expect saved.restore(sample_election()).reports["p1"].verdict is some(:sound(_))
+  expect saved.restore_tally(misspelled).reports["p1"].verdict is some(:unsound(_))
+  expect saved.restore_tally(sample_election()).reports["p1"].verdict is some(:sound(_))
 }
 
 test "a file that has changed isn't judged, and the revision before it doesn't stand in" {
@@ -62,7 +62,7 @@ test "a file that has changed isn't judged, and the revision before it doesn't s
   id = FileId.of("p1", 2, unsound_file("p1", 2, ada: 1))
   saved.save(id, each(sound_file("p1", 2, ada: 1), "junk", ""))
 
-  var restored = saved.restore(sample_election())
+  var restored = saved.restore_tally(sample_election())
   expect restored.reports["p1"] == tally.Report { revision: 2, sha256: id.sha256, verdict: none }
   expect restored.standing(id) == :needed
   expect restored.receive("p1", 1, sound_file("p1", 1, ada: 1)) is none
@@ -76,7 +76,7 @@ test "of two files with one revision number, a later run gets the one that was s
     _ = tasks.sleep(1s)
   }
 
-  expect saved.restore(sample_election()).reports["p1"].sha256
+  expect saved.restore_tally(sample_election()).reports["p1"].sha256
     == FileId.of("p1", 1, sound_file("p1", 1, first)).sha256
 }
 
@@ -106,7 +106,10 @@ test "the earliest file under the newest revision stands, then the lowest hash" 
   }
 
   standing = copies.min_by(one => (-one.revision, one.modified, one.id().sha256)) else return
-  for found in [Archive.peek("state", sample_election()), saved.restore(sample_election())] {
+  for found in [
+    Archive.peek_tally("state", sample_election()),
+    saved.restore_tally(sample_election()),
+  ] {
     expect found.reports["p1"].sha256 == standing.id().sha256
     expect (found.reports["p1"].verdict is none)
       == (standing.is_damaged and not standing.is_saved_again)
@@ -119,7 +122,7 @@ test "of two files with one revision number, one that can't be looked up gives w
   for ada in [good, bad] { saved.add("p1", 1, sound_file("p1", 1, ada)) }
 
   Fs.denied = ["state/e1/{file_name(FileId.of("p1", 1, sound_file("p1", 1, bad)))}"]
-  expect saved.restore(sample_election()).reports["p1"].sha256
+  expect saved.restore_tally(sample_election()).reports["p1"].sha256
     == FileId.of("p1", 1, sound_file("p1", 1, good)).sha256
 }
 
@@ -129,16 +132,16 @@ test "what a later run counts outlasts a power cut, even if its save never finis
   saved.add("p1", 1, sound_file("p1", 1, ada: 1)) catch _ {}
   Fs.failing_changes = []
 
-  counted = Archive.open("state", sample_election()).restore(sample_election())
+  counted = Archive.open("state", sample_election()).restore_tally(sample_election())
   Disk.restart(each(0..4))
-  expect saved.restore(sample_election()).reports == counted.reports
+  expect saved.restore_tally(sample_election()).reports == counted.reports
 }
 
 test "a disk that can't sync a folder can still be used" {
   Fs.can_sync_folders = false
   saved = Archive.open("state", sample_election())
   saved.add("p1", 1, sound_file("p1", 1, ada: 1))
-  expect saved.restore(sample_election()).reports.keys() == ["p1"]
+  expect saved.restore_tally(sample_election()).reports.keys() == ["p1"]
 }
 
 // ## Peeking
@@ -164,17 +167,18 @@ test "a peek finds what a later run would, and changes nothing" (files: List<Sav
   }
 
   changes = Fs.changes_tried
-  seen = Archive.peek("state", sample_election())
+  seen = Archive.peek_tally("state", sample_election())
   expect Fs.changes_tried == changes
-  expect seen.reports == Archive.open("state", sample_election()).restore(sample_election()).reports
+  expect seen.reports
+    == Archive.open("state", sample_election()).restore_tally(sample_election()).reports
 }
 
 test "a peek doesn't make the election's folder, or the one that it's in" {
-  expect Archive.peek("state", sample_election()) fails io.Error { reason: :missing, .. }
+  expect Archive.peek_tally("state", sample_election()) fails io.Error { reason: :missing, .. }
   expect not io.exists("state")
 
   io.make_folders("state")
-  expect Archive.peek("state", sample_election()).reports.is_empty()
+  expect Archive.peek_tally("state", sample_election()).reports.is_empty()
   expect not io.exists("state/e1")
 }
 
@@ -192,5 +196,5 @@ test "a folder that can't be listed doesn't pass for an empty one" {
     }
   }
 
-  expect Archive.peek("state", sample_election()) fails io.Error { .. }
+  expect Archive.peek_tally("state", sample_election()) fails io.Error { .. }
 }

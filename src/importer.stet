@@ -102,7 +102,7 @@ fn Importer.give_way(self, listed: FileId, first: FileId) {
   log_second_file(listed)
   if County.standing(first) is not :needed { return }
 
-  file = @saved.recover(first) catch e {
+  file = @saved.read_and_sync(first) catch e {
     if not tasks.is_canceled() {
       log_skipped("the file that came first can't be used: {e.unquoted()}")
     }
@@ -141,7 +141,7 @@ fn Importer.import_file(self, id: FileId) fails error.Error {
     (precinct == id.precinct
         and revision == id.revision
         and Archive.save(_, id, contents) returned _)
-      or any Archive.recover(_, first) returned file {
+      or any Archive.read_and_sync(_, first) returned file {
         precinct == first.precinct and revision == first.revision and file == contents
       }
   }

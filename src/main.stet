@@ -88,7 +88,7 @@ fn run(options: Options) -> u8 {
 fn print_progress(folder: Path, expected: Election) {
   // What's printed is a snapshot of the folder's tally, as a worker would publish it.
   claim if succeeds {
-    any Archive.peek(parent, wanted) returned found {
+    any Archive.peek_tally(parent, wanted) returned found {
       parent == folder
         and identical(wanted, expected)
         and any Tally.snapshot(latest) returned totals {
@@ -99,14 +99,14 @@ fn print_progress(folder: Path, expected: Election) {
     }
   }
 
-  progress.print(Archive.peek(folder, expected).snapshot().contests)
+  progress.print(Archive.peek_tally(folder, expected).snapshot().contests)
 }
 
 fn run_worker(options: Options, expected: Election) -> u8 {
   source = Collection.from_env(expected.id, options.timeout)
   outlet = Publishing.from_env(expected.id, options.timeout)
   saved = Archive.open(options.folder.path(), expected)
-  restored = saved.restore(expected)
+  restored = saved.restore_tally(expected)
   intact = restored.reports.count((_, report) => report.verdict is not none)
   Log.line("starting with results from {intact} of {expected.precincts.size} precincts")
 
