@@ -138,17 +138,26 @@ pub fn Archive.peek_tally(parent: Path, expected: Election) -> Tally {
   }
 
   saved = Archive.under(parent, expected)
-  names = io.list_names(saved.folder) catch io.Error { reason: :missing, .. } {
+  var names = list_if_there(saved.folder)
+  if names is none {
     in_parent = io.list_names(parent)  // This fails if the parent is missing too.
-    if not in_parent.has(expected.id) {
-      if in_parent.any(name => is_result_of(expected, name)) { fail GivenOwnFolder {} }
-      return Tally(expected)
-    }
+    if looks_like_own_folder(expected, in_parent) { fail GivenOwnFolder {} }
 
-    io.list_names(saved.folder)  // A worker has just made it, or else it's a broken link.
+    // If it's listed there, a worker has just made it, or else it's a broken link.
+    if in_parent.has(expected.id) { names = io.list_names(saved.folder) }
   }
 
-  saved.tally_of(names, expected, if_damaged: "isn't counted")
+  found = names else return Tally(expected)
+  saved.tally_of(found, expected, if_damaged: "isn't counted")
+}
+
+fn list_if_there(folder: Path) -> List<Text>? {
+  io.list_names(folder) catch io.Error { reason: :missing, .. } { none }
+}
+
+// A folder with these names has the election's results in place of a folder for them.
+fn looks_like_own_folder(expected: Election, names: [Text]) -> Bool {
+  not names.has(expected.id) and names.any(name => is_result_of(expected, name))
 }
 
 // Judges each precinct's newest file again, since the clerk may have mended the election file.
