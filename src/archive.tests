@@ -80,42 +80,6 @@ test "of two files with one revision number, a later run gets the one that was s
     == FileId.of("p1", 1, sound_file("p1", 1, first)).sha256
 }
 
-type Few = Int where 1 <= it <= 3
-
-// A file that's copied into the folder with its time. It may be damaged, and a worker may have
-// fetched it again since.
-data Copied { revision: Few, ada: Few, modified: Few, is_damaged: Bool, is_saved_again: Bool }
-
-fn Copied.file(self) -> Text { sound_file("p1", @revision, @ada) }
-
-fn Copied.id(self) -> FileId { FileId.of("p1", @revision, @file()) }
-
-test "the earliest file under the newest revision stands, then the lowest hash" (
-  drawn: List<Copied>,
-) {
-  saved = Archive.open("state", sample_election())
-  copies = Map.of(drawn, one => (one.id(), one)).values()
-  for one in copies {
-    io.save(saved.path(one.id()), if one.is_damaged { "junk" } else { one.file() })
-    time = FileTime.from_seconds(one.modified)
-    file_details.set_times(saved.path(one.id()), time, time)
-  }
-
-  for one in copies {
-    if one.is_saved_again { saved.save(one.id(), one.file()) }
-  }
-
-  standing = copies.min_by(one => (-one.revision, one.modified, one.id().sha256)) else return
-  for found in [
-    Archive.peek_tally("state", sample_election()),
-    saved.restore_tally(sample_election()),
-  ] {
-    expect found.reports["p1"].sha256 == standing.id().sha256
-    expect (found.reports["p1"].verdict is none)
-      == (standing.is_damaged and not standing.is_saved_again)
-  }
-}
-
 test "of two files with one revision number, one that can't be looked up gives way" {
   (good, bad) = each((1, 2), (2, 1))
   saved = Archive.open("state", sample_election())
@@ -144,34 +108,85 @@ test "a disk that can't sync a folder can still be used" {
   expect saved.restore_tally(sample_election()).reports.keys() == ["p1"]
 }
 
-// ## Peeking
+// ## Drawn folders
 
-type Condition = sound | unsound | changed | unreadable
+type Few = Int where 1 <= it <= 3
 type Small = Int where 1 <= it <= 4
+type Condition = intact | changed | unreadable
 
-// There's no precinct p4, and two files may have one revision number.
-data Saved { precinct: Small, revision: Small, ada: Small, condition: Condition }
+// A file that's copied into the folder with its time, and that a worker may have fetched again
+// since. There's no precinct p4, and two files may have one revision number.
+data Drawn {
+  precinct: Small,
+  revision: Small,
+  ada: Small,
+  is_sound: Bool,
+  modified: Few,
+  condition: Condition,
+  is_saved_again: Bool,
+}
 
-test "a peek finds what a later run would, and changes nothing" (files: List<Saved>) {
+fn Drawn.file(self) -> Text {
+  precinct = "p{@precinct}"
+  if @is_sound {
+    sound_file(precinct, @revision, @ada)
+  } else {
+    unsound_file(precinct, @revision, @ada)
+  }
+}
+
+fn Drawn.id(self) -> FileId { FileId.of("p{@precinct}", @revision, @file()) }
+
+// Returns the files that the folder then has, since a later one replaces another of the same name.
+fn fill_folder(drawn: [Drawn]) -> List<Drawn> {
   io.make_folders("state")
+  files = Map.of(drawn, one => (one.id(), one)).values()
   for one in files {
     saved = Archive.open("state", sample_election())
-    precinct = "p{one.precinct}"
-    cast = one.ada + if one.condition is :unsound { 7 } else { 6 }
-    file = samples.result_file(precinct, one.revision, one.ada, cast)
-    id = FileId.of(precinct, one.revision, file)
-    if Fs.denied.has("state/e1/{file_name(id)}") { continue }
+    saved.save(one.id(), if one.condition is :changed { "junk" } else { one.file() })
+    time = FileTime.from_seconds(one.modified)
+    file_details.set_times(saved.path(one.id()), time, time)
 
-    saved.save(id, if one.condition is :changed { "junk" } else { file })
-    if one.condition is :unreadable { Fs.denied.push("state/e1/{file_name(id)}") }
+    if one.is_saved_again { saved.save(one.id(), one.file()) }
+    if one.condition is :unreadable { Fs.denied.push("state/e1/{file_name(one.id())}") }
   }
 
+  files
+}
+
+test "the earliest file under the newest revision stands, then the lowest hash" (
+  drawn: List<Drawn>,
+) {
+  // With one precinct, files often share a revision. One that can't be looked up has no time.
+  files = fill_folder(drawn.map(one => Drawn { ..one, precinct: 1 }))
+  first = files.min_by(one => {
+    time = if one.condition is :unreadable { Int.max_value() } else { one.modified }
+    (-one.revision, time, one.id().sha256)
+  }) else return
+
+  is_damaged =
+    first.condition is :unreadable or (first.condition is :changed and not first.is_saved_again)
+  saved = Archive.open("state", sample_election())
+  for found in [
+    Archive.peek_tally("state", sample_election()),
+    saved.restore_tally(sample_election()),
+  ] {
+    expect found.reports["p1"].sha256 == first.id().sha256
+    expect (found.reports["p1"].verdict is none) == is_damaged
+  }
+}
+
+test "a peek finds what a later run would, and changes nothing" (drawn: List<Drawn>) {
+  _ = fill_folder(drawn)
   changes = Fs.changes_tried
   seen = Archive.peek_tally("state", sample_election())
   expect Fs.changes_tried == changes
-  expect seen.reports
-    == Archive.open("state", sample_election()).restore_tally(sample_election()).reports
+
+  restored = Archive.open("state", sample_election()).restore_tally(sample_election())
+  expect seen.reports == restored.reports
 }
+
+// ## Peeking
 
 test "a peek doesn't make the election's folder, or the one that it's in" {
   expect Archive.peek_tally("state", sample_election()) fails io.Error { reason: :missing, .. }

@@ -39,6 +39,11 @@ pub fn unsound_file(precinct: Str, revision: Int, ada: Int) -> Text {
   result_file(precinct, revision, ada, cast: ada + 7)
 }
 
+// Each contest accounts for one ballot more than was cast.
+pub fn overcounted_file(precinct: Str, revision: Int, ada: Int) -> Text {
+  result_file(precinct, revision, ada, cast: ada + 5)
+}
+
 // ## A county with wards
 
 pub const wards_file = """

@@ -1,6 +1,7 @@
 import ./results { FileId }
 import ./samples {
-  mayor, sample_election, sound_file, unsound_file, ward_1, ward_file, wards_election,
+  mayor, overcounted_file, sample_election, sound_file, unsound_file, ward_1, ward_file,
+  wards_election,
 }
 
 test "a snapshot is written as JSON" {
@@ -50,15 +51,20 @@ type Place = p1 | p2 | p3
 type Small = Int where 1 <= it <= 5
 data Arrival { place: Place, revision: Small, ada: u8, is_sound: Bool }
 
+fn Arrival.file(self) -> Text {
+  if @is_sound {
+    sound_file(@place.name, @revision, @ada)
+  } else {
+    overcounted_file(@place.name, @revision, @ada)
+  }
+}
+
 // The model looks through everything that has arrived for each precinct's highest revision, and
 // takes the first file that had it.
 test "each snapshot matches a plain model" (arrivals: List<Arrival>) {
   var latest = Tally(sample_election())
   for at, arrival in arrivals {
-    name = arrival.place.name
-    cast = Int(arrival.ada) + if arrival.is_sound { 6 } else { 5 }
-    file = samples.result_file(name, arrival.revision, arrival.ada, cast)
-    _ = latest.receive(name, arrival.revision, file)
+    _ = latest.receive(arrival.place.name, arrival.revision, arrival.file())
     actual = Snapshot.of(latest)
 
     var ada = 0, count = 0
@@ -103,11 +109,8 @@ test "each snapshot matches a plain model" (arrivals: List<Arrival>) {
 test "a worker's snapshot can always replace its earlier ones" (arrivals: List<Arrival>) {
   var latest = Tally(sample_election()), earlier = List<Snapshot>()
   for arrival in arrivals {
-    name = arrival.place.name
-    cast = Int(arrival.ada) + if arrival.is_sound { 6 } else { 5 }
     earlier.push(json.decode<Snapshot>(json.encode(Snapshot.of(latest))))
-    file = samples.result_file(name, arrival.revision, arrival.ada, cast)
-    _ = latest.receive(name, arrival.revision, file)
+    _ = latest.receive(arrival.place.name, arrival.revision, arrival.file())
 
     current = Snapshot.of(latest)
     for shown in earlier { expect current.find_setback(shown) is none }
