@@ -4,7 +4,7 @@ import tasks
 import ./county { County }
 import ./pacing
 import ./publishing { Publishing }
-import ./snapshot { Setback }
+import ./replacement { Setback }
 
 // Runs until it's canceled.
 pub fn keep_publishing(service: Publishing, interval: Duration) {
@@ -31,7 +31,7 @@ pub fn publish(service: Publishing) {
   claim before Publishing.put(_, sequence, sent, _) {
     last Publishing.latest returned shown
       and if shown is some(public) {
-        sequence == public.sequence + 1 and snapshot.may_replace(sent, public.snapshot)
+        sequence == public.sequence + 1 and replacement.may_replace(sent, public.snapshot)
       } else {
         sequence == 1
       }
@@ -51,14 +51,14 @@ pub fn publish(service: Publishing) {
       or Publishing.put failed _
       or (last Publishing.latest returned some(public)
         and last County.snapshot returned taken
-        and not snapshot.may_replace(taken, public.snapshot))
+        and not replacement.may_replace(taken, public.snapshot))
   }
 
   shown = service.latest()
   current = County.snapshot()
   if shown is some(public) {
     if current == public.snapshot { return }
-    if current.find_setback(public.snapshot) is some((precinct, setback)) {
+    if replacement.find_setback(current, public.snapshot) is some((precinct, setback)) {
       fail refusal(precinct, setback)
     }
   }

@@ -40,8 +40,22 @@ pub fn unsound_file(precinct: Str, revision: Int, ada: Int) -> Text {
 }
 
 // Each contest accounts for one ballot more than was cast.
-pub fn overcounted_file(precinct: Str, revision: Int, ada: Int) -> Text {
+fn overcounted_file(precinct: Str, revision: Int, ada: Int) -> Text {
   result_file(precinct, revision, ada, cast: ada + 5)
+}
+
+pub type Place = p1 | p2 | p3
+pub type Small = Int where 1 <= it <= 5
+
+// A drawn file. With so few places and revisions, two often share one.
+pub data Arrival { place: Place, revision: Small, ada: u8, is_sound: Bool }
+
+pub fn Arrival.file(self) -> Text {
+  if @is_sound {
+    sound_file(@place.name, @revision, @ada)
+  } else {
+    overcounted_file(@place.name, @revision, @ada)
+  }
 }
 
 // ## A county with wards

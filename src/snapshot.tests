@@ -1,6 +1,6 @@
 import ./results { FileId }
 import ./samples {
-  mayor, overcounted_file, sample_election, sound_file, unsound_file, ward_1, ward_file,
+  Arrival, Place, mayor, sample_election, sound_file, unsound_file, ward_1, ward_file,
   wards_election,
 }
 
@@ -47,18 +47,6 @@ test "every contest is listed, with the votes of the precincts that vote in it" 
       + `"ballots_cast":0,"precincts_expected":2,"precincts_counted":0}]`
 }
 
-type Place = p1 | p2 | p3
-type Small = Int where 1 <= it <= 5
-data Arrival { place: Place, revision: Small, ada: u8, is_sound: Bool }
-
-fn Arrival.file(self) -> Text {
-  if @is_sound {
-    sound_file(@place.name, @revision, @ada)
-  } else {
-    overcounted_file(@place.name, @revision, @ada)
-  }
-}
-
 // The model looks through everything that has arrived for each precinct's highest revision, and
 // takes the first file that had it.
 test "each snapshot matches a plain model" (arrivals: List<Arrival>) {
@@ -102,18 +90,6 @@ test "each snapshot matches a plain model" (arrivals: List<Arrival>) {
         precincts_counted: count,
       },
     ]
-  }
-}
-
-// Were this false, the checks on publishing could hold up the county on an ordinary night.
-test "a worker's snapshot can always replace its earlier ones" (arrivals: List<Arrival>) {
-  var latest = Tally(sample_election()), earlier = List<Snapshot>()
-  for arrival in arrivals {
-    earlier.push(json.decode<Snapshot>(json.encode(Snapshot.of(latest))))
-    _ = latest.receive(arrival.place.name, arrival.revision, arrival.file())
-
-    current = Snapshot.of(latest)
-    for shown in earlier { expect current.find_setback(shown) is none }
   }
 }
 
