@@ -107,7 +107,8 @@ table Entry | written: Str {
 
 type Entries = List<Entry> where it.size <= 3
 
-// The model has the ticket's words, for a county of north and south, where south is split.
+// The model has README.md's rules on districts, for a county of north and south, where south is
+// split.
 test "districts are refused just when a plain model refuses them" (
   first: Entries,
   second: Entries?,

@@ -8,13 +8,14 @@ import ./election { Id }
 import ./pacing
 import ./snapshot { Snapshot }
 
-// The largest counties need under 1 MB, unless thousands of reasons each name hundreds of contests.
-// With no limit, a wrong Content-Length could end the worker.
-const max_snapshot_bytes = 256 << 20
+// This limits the reply that gives back the latest snapshot. With no limit, a wrong Content-Length
+// could end the worker.
+const max_reply_bytes = 256 << 20
 
 // Each snapshot has to be read back before it's replaced, so one that's too large for that would
 // stay public for good. The service's escapes can make it six times as long, and this leaves room
-// for those, the rest of its reply and its spacing.
+// for those, the rest of its reply and its spacing. The largest counties need under 1 MB, unless
+// thousands of reasons each name hundreds of contests.
 const max_sent_bytes = 40 << 20
 
 type SentBytes = Int where it <= max_sent_bytes
@@ -31,13 +32,13 @@ pub fn Publishing.from_env(election: Id, timeout: Duration) -> Publishing {
 
 // Returns none if nothing has been published.
 pub fn Publishing.latest(self) -> Published? {
-  claim before web.Client.request(_, _, request) { request.max_body == max_snapshot_bytes }
+  claim before web.Client.request(_, _, request) { request.max_body == max_reply_bytes }
   claim if succeeds and result is some(public) {
     any web.Response.parse_json<Published>(_) returned shown { identical(shown, public) }
   }
 
   // A reply needn't give its length, since JSON that's cut short can't be read.
-  call = web.Request { max_body: max_snapshot_bytes, allow_close_delimited: true }
+  call = web.Request { max_body: max_reply_bytes, allow_close_delimited: true }
   response = @api.request(
     "/elections/{@election}/snapshots/latest",
     call,
@@ -58,7 +59,7 @@ pub fn Publishing.put(
   // What's sent can be read back, even if the service turns every byte into an escape such as
   // \u007f, and adds a mebibyte of its own.
   claim before web.Client.request(_, _, request) {
-    request.body is :json(body) and 6 * body.size + (1 << 20) <= max_snapshot_bytes
+    request.body is :json(body) and 6 * body.size + (1 << 20) <= max_reply_bytes
   }
 
   // The JSON that's sent means just this snapshot, and goes to its number.
