@@ -2,9 +2,7 @@
 # example/demo.py PROGRAM
 # Plays a short election night against the built worker, and prints the last snapshot.
 import json
-import os
 import pathlib
-import subprocess
 import sys
 import tempfile
 import time
@@ -12,8 +10,9 @@ import time
 here = pathlib.Path(__file__).parent
 sys.path.append(str(here.parent / "test"))
 from services import Services
+from worker import Worker
 
-services = Services(0)
+services = Services()
 
 
 def send(precinct, revision, cast, ada, ben, ward=None, splits=None, delay=0):
@@ -30,20 +29,15 @@ def send(precinct, revision, cast, ada, ben, ward=None, splits=None, delay=0):
     time.sleep(1)
 
 
-url = f"http://127.0.0.1:{services.server_port}"
-settings = {"COLLECTION_URL": url, "COLLECTION_TOKEN": "demo", "PUBLISHING_URL": url, "PUBLISHING_TOKEN": "demo"}
 with tempfile.TemporaryDirectory() as folder:
     command = [sys.argv[1], here / "election.json", folder, "--interval", "300ms"]
-    worker = subprocess.Popen(command, env=os.environ | settings)
-    try:
+    with Worker(services, command, log=None) as worker:
         send("north", 1, 204, 120, 80, ward=(105, 95), delay=3)  # Its correction overtakes it.
         send("north", 2, 204, 110, 90, ward=(105, 95))
         send("south", 1, 154, 70, 88, ward=(40, 46), splits={"a": 64, "b": 90})  # Two contests don't add up.
         send("harbor", 1, 104, 45, 55)  # It's outside the ward.
         send("south", 2, 154, 70, 80, ward=(40, 46), splits={"a": 90, "b": 64})  # This mends both.
         send("harbor", 2, 104, 54, 55)  # This correction doesn't add up.
-    finally:
-        worker.terminate()
-        worker.wait()
+        worker.stop()
 
 print(json.dumps(services.snapshots[-1], indent=2))

@@ -1,49 +1,28 @@
 #!/usr/bin/env python3
 # The publishing service gives each snapshot back with \u escapes, which make its text up to six times as long. The
 # built worker has to send none that it can't then read back, or it could never publish again.
-import contextlib
-import json
-import os
-import subprocess
 import sys
-import time
 
 sys.dont_write_bytecode = True
 from services import Services
+from worker import Worker, command, wait_until, write_election
 
 
-@contextlib.contextmanager
-def running_worker(services, election):
-    """Gives a function that waits for a condition."""
-    with open("election.json", "w", encoding="utf-8") as file:
-        json.dump(election, file, ensure_ascii=False)
-
-    url = f"http://127.0.0.1:{services.server_port}"
-    settings = {"COLLECTION_URL": url, "COLLECTION_TOKEN": "a", "PUBLISHING_URL": url, "PUBLISHING_TOKEN": "b"}
-    command = [os.environ["PROGRAM"], "election.json", "state", "--interval", "3s", "--timeout", "1m"]
-    worker = subprocess.Popen(command, env=os.environ | settings, stderr=open("log", "w"))
-
-    def wait_until(is_done):
-        deadline = time.monotonic() + 120
-        while not is_done():
-            assert worker.poll() is None and time.monotonic() < deadline, log()[-500:]
-            assert "the response was too large" not in log(), "it sent a snapshot that it can't read back"
-            time.sleep(0.2)
-
-    try:
-        yield wait_until
-    finally:
-        worker.kill()
-        worker.wait()
+def start(services, election):
+    write_election(election)
+    return Worker(services, command("--interval", "3s", "--timeout", "1m"))
 
 
-def log():
-    with open("log", errors="replace") as file:
-        return file.read()
+def watch_until(is_done, worker):
+    def check():
+        assert "the response was too large" not in worker.log(), "it sent a snapshot that it can't read back"
+        return is_done()
+
+    wait_until(check, worker, patience=120)
 
 
-def is_held_back():
-    return "too large to read back" in log()
+def is_held_back(worker):
+    return "too large to read back" in worker.log()
 
 
 def has_published(services, field, precincts):
@@ -59,17 +38,17 @@ def forget_the_districts():
         for precinct in district:
             ballots[precinct][contest["name"]] = {"votes": {"A": 1}, "blank": 0, "spoiled": 0}
 
-    services = Services(0)
+    services = Services()
     for precinct, ballot in ballots.items():
         services.add({"precinct": precinct, "revision": 1, "ballots_cast": 1, "contests": ballot})
 
     election = {"id": "greek", "precincts": precincts, "contests": contests}
-    with running_worker(services, election) as wait_until:
-        wait_until(lambda: log().count("is quarantined") == len(precincts) and is_held_back())
+    with start(services, election) as worker:
+        watch_until(lambda: worker.log().count("is quarantined") == len(precincts) and is_held_back(worker), worker)
 
     mended = [contest | {"precincts": district} for contest, district in zip(contests, districts)]
-    with running_worker(services, election | {"contests": mended}) as wait_until:
-        wait_until(lambda: has_published(services, "counted", precincts))
+    with start(services, election | {"contests": mended}) as worker:
+        watch_until(lambda: has_published(services, "counted", precincts), worker)
 
 
 def quarantine_with_reasons_of(mebibytes, is_sent):
@@ -77,7 +56,7 @@ def quarantine_with_reasons_of(mebibytes, is_sent):
     # as one byte, and gets it back as six.
     name = "M" + "\x7f" * (2**20 - 1000)
     precincts = [f"p{n}" for n in range(mebibytes - 1)]  # The contest's totals have its name too.
-    services = Services(0)
+    services = Services()
 
     def send(revision, contests):
         for precinct in precincts:
@@ -85,12 +64,12 @@ def quarantine_with_reasons_of(mebibytes, is_sent):
 
     send(1, {})
     election = {"id": f"e{mebibytes}", "precincts": precincts, "contests": [{"name": name, "choices": ["A"]}]}
-    with running_worker(services, election) as wait_until:
-        wait_until(lambda: has_published(services, "sha256", precincts) or is_held_back())
+    with start(services, election) as worker:
+        watch_until(lambda: has_published(services, "sha256", precincts) or is_held_back(worker), worker)
         assert has_published(services, "sha256", precincts) == is_sent, f"a snapshot of nearly {mebibytes} MiB"
 
         send(2, {name: {"votes": {"A": 1}, "blank": 0, "spoiled": 0}})
-        wait_until(lambda: has_published(services, "counted", precincts))
+        watch_until(lambda: has_published(services, "counted", precincts), worker)
 
 
 forget_the_districts()

@@ -1,7 +1,6 @@
 #!/usr/bin/env python3
 # Runs the built worker against services that use https, with each way that a server can mark the end of a reply,
 # and with a slow handshake.
-import json
 import os
 import shutil
 import ssl
@@ -10,7 +9,9 @@ import sys
 import time
 
 sys.dont_write_bytecode = True
+import levy
 from services import Handler, Services
+from worker import Worker, command, wait_until, write_election
 
 if not shutil.which("openssl"):
     with open(os.environ["SKIP_FILE"], "w") as file:
@@ -30,6 +31,8 @@ tls.load_cert_chain("services.pem", "services.key")
 
 
 class SecureServices(Services):
+    scheme = "https"
+
     def get_request(self):
         connection, address = super().get_request()
         return tls.wrap_socket(connection, server_side=True, do_handshake_on_connect=False), address
@@ -63,28 +66,16 @@ class StallingHandler(SlowHandler):
 
 def run(handler, trust, is_done, timeout="10s", patience=20):
     """Stops the worker once `is_done` holds of the snapshots and the log. Returns its exit code and the snapshots."""
-    services = SecureServices(0)
-    services.RequestHandlerClass = handler
-    levy = {"votes": {"Yes": 1}, "blank": 0, "spoiled": 0}
-    services.add({"precinct": "p1", "revision": 1, "ballots_cast": 1, "contests": {"Levy": levy}})
+    services = SecureServices(handler)
+    services.add(levy.results("p1", ballots=1))
 
-    url = f"https://127.0.0.1:{services.server_port}"
-    settings = {"COLLECTION_URL": url, "COLLECTION_TOKEN": "a", "PUBLISHING_URL": url, "PUBLISHING_TOKEN": "b"}
-    command = [os.environ["PROGRAM"], "election.json", handler.__name__, "--interval", "200ms", "--timeout", timeout]
-    worker = subprocess.Popen(command, env=os.environ | settings | trust, stderr=open("log", "w"))
-    try:
-        deadline = time.monotonic() + patience
-        while not is_done(services.snapshots, open("log").read()):
-            assert worker.poll() is None and time.monotonic() < deadline, open("log").read()[-1000:]
-            time.sleep(0.1)
-        worker.terminate()
-        return worker.wait(15), services.snapshots
-    finally:
-        worker.kill()
+    options = ["--interval", "200ms", "--timeout", timeout]
+    with Worker(services, command(*options, folder=handler.__name__), env=trust) as worker:
+        wait_until(lambda: is_done(services.snapshots, worker.log()), worker, patience=patience)
+        return worker.stop(), services.snapshots
 
 
-with open("election.json", "w") as file:
-    json.dump({"id": "e1", "precincts": ["p1"], "contests": [{"name": "Levy", "choices": ["Yes"]}]}, file)
+write_election(levy.election(["p1"]))
 
 assert run(Handler, {}, lambda _, log: "certificate isn't trusted" in log) == (1, [])
 

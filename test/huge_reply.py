@@ -1,13 +1,11 @@
 #!/usr/bin/env python3
 # Each service's first reply says that its body has a petabyte. The built worker has to outlive that, and publish.
-import json
-import os
-import subprocess
 import sys
-import time
 
 sys.dont_write_bytecode = True
+import levy
 from services import Handler, Services
+from worker import Worker, command, wait_until, write_election
 
 paths_to_spoil = {"/elections/e1/results", "/elections/e1/snapshots/latest"}
 
@@ -24,23 +22,10 @@ class SpoilingHandler(Handler):
         self.close_connection = True
 
 
-with open("election.json", "w") as file:
-    json.dump({"id": "e1", "precincts": ["p1"], "contests": [{"name": "Levy", "choices": ["Yes"]}]}, file)
+write_election(levy.election(["p1"]))
+services = Services(SpoilingHandler)
+services.add(levy.results("p1", ballots=1))
 
-services = Services(int(os.environ["PORT"]))
-services.RequestHandlerClass = SpoilingHandler
-levy = {"votes": {"Yes": 1}, "blank": 0, "spoiled": 0}
-services.add({"precinct": "p1", "revision": 1, "ballots_cast": 1, "contests": {"Levy": levy}})
-
-url = os.environ["URL"]
-settings = {"COLLECTION_URL": url, "COLLECTION_TOKEN": "a", "PUBLISHING_URL": url, "PUBLISHING_TOKEN": "b"}
-command = [os.environ["PROGRAM"], "election.json", "state", "--interval", "200ms"]
-worker = subprocess.Popen(command, env=os.environ | settings)
-try:
-    deadline = time.monotonic() + 60
-    while not any(snapshot["counted"] == {"p1": 1} for snapshot in services.snapshots):
-        assert worker.poll() is None and time.monotonic() < deadline
-        time.sleep(0.1)
+with Worker(services, command("--interval", "200ms")) as worker:
+    wait_until(lambda: any(snapshot["counted"] == {"p1": 1} for snapshot in services.snapshots), worker, patience=60)
     assert not paths_to_spoil
-finally:
-    worker.kill()

@@ -3,17 +3,15 @@
 # killed partway, and a second run finishes the count and takes corrections. Every snapshot is added up again here.
 # The county votes twice: on one ballot of 30 contests, and then on 500 contests, with about 30 to a ballot.
 # --progress is run beside the worker and after it, and has to agree with what's published.
-import json
 import math
 import os
 import random
-import subprocess
 import sys
-import time
 from fractions import Fraction
 
 sys.dont_write_bytecode = True
 from services import Services
+from worker import Worker, command, run_progress, wait_until, write_election
 
 precincts = [f"p{n}" for n in range(5000)]
 choices = [f"Choice {k}" for k in range(5)]
@@ -45,21 +43,14 @@ def revisions(snapshot):
     return snapshot["counted"] | {name: entry.get("revision", 0) for name, entry in snapshot["missing"].items()}
 
 
-def run_progress():
-    command = [os.environ["PROGRAM"], "election.json", "state", "--progress"]
-    run = subprocess.run(command, capture_output=True, text=True, timeout=120)
-    assert run.returncode == 0 and run.stderr == "", run.stderr[-2000:]
-    return run.stdout.splitlines()
-
-
 def progress_in(snapshot):
     lines = []
     for contest in snapshot["contests"]:
         share = Fraction(contest["precincts_counted"], contest["precincts_expected"])
         percent = min(math.floor(100 * share + Fraction(1, 2)), 100 if share == 1 else 99)
         ballots = "1 ballot" if contest["ballots_cast"] == 1 else f"{contest['ballots_cast']} ballots"
-        lines.append(f"{contest['name']}: {percent}% counted, {ballots}")
-    return lines
+        lines.append(f"{contest['name']}: {percent}% counted, {ballots}\n")
+    return "".join(lines)
 
 
 def folder_state():
@@ -68,8 +59,7 @@ def folder_state():
 
 
 def play_night(election):
-    with open("election.json", "w") as file:
-        json.dump(election, file)
+    write_election(election)
 
     ballots = {precinct: {} for precinct in precincts}  # for each contest, the parts that vote in it, or [""] for all
     for contest in election["contests"]:
@@ -77,7 +67,7 @@ def play_night(election):
             precinct, _, part = entry.partition("/")
             ballots[precinct].setdefault(contest["name"], []).append(part)
 
-    services = Services(0)
+    services = Services()
     sent = {}  # (precinct, revision): its ballots and each contest's votes, blanks and spoiled, or None if it's unsound
     latest = {}
 
@@ -99,41 +89,25 @@ def play_night(election):
         figures = {"precinct": precinct, "revision": revision, "ballots_cast": cast, "contests": contests}
         services.add(figures | ({"splits": parts} if parts else {}))
 
-    def start():
-        url = f"http://127.0.0.1:{services.server_port}"
-        settings = {"COLLECTION_URL": url, "COLLECTION_TOKEN": "a", "PUBLISHING_URL": url, "PUBLISHING_TOKEN": "b"}
-        command = [os.environ["PROGRAM"], "election.json", "state", "--interval", "1s"]
-        return subprocess.Popen(command, env=os.environ | settings, stderr=open("log", "a"))
-
-    def wait_until(is_done):
-        deadline = time.monotonic() + 180
-        while not is_done():
-            assert worker.poll() is None and time.monotonic() < deadline, open("log").read()[-2000:]
-            time.sleep(0.1)
-
     for precinct in precincts:
         send(precinct, 1, is_sound=rng.random() > 0.05)
 
-    worker = start()
-    try:
-        wait_until(lambda: services.downloads > 1000)
-        worker.kill()
-        worker.wait()
+    def is_all_public():
+        return services.snapshots and revisions(services.snapshots[-1]) == latest
 
-        worker = start()
-        assert len(run_progress()) == len(election["contests"])
-        wait_until(lambda: services.snapshots and revisions(services.snapshots[-1]) == latest)
+    with Worker(services, command("--interval", "1s")) as killed:
+        wait_until(lambda: services.downloads > 1000, killed, patience=180)
+
+    with Worker(services, command("--interval", "1s")) as worker:
+        assert len(run_progress().splitlines()) == len(election["contests"])
+        wait_until(is_all_public, worker, patience=180)
         assert services.downloads < len(precincts) + 500, "the second run fetched what the first had saved"
         assert run_progress() == progress_in(services.snapshots[-1])
 
         for precinct in rng.sample(precincts, 500):
             send(precinct, 2, is_sound=rng.random() > 0.2)
-        wait_until(lambda: revisions(services.snapshots[-1]) == latest)
-
-        worker.terminate()
-        assert worker.wait(15) == 0
-    finally:
-        worker.kill()
+        wait_until(is_all_public, worker, patience=180)
+        assert worker.stop() == 0
 
     check_snapshots(services.snapshots, election, ballots, sent)
 

@@ -8,9 +8,11 @@ import time
 
 class Services(http.server.ThreadingHTTPServer):
     request_queue_size = 512
+    scheme = "http"
 
-    def __init__(self, port):
-        super().__init__(("127.0.0.1", port), Handler)
+    def __init__(self, handler=None):
+        super().__init__(("127.0.0.1", 0), handler or Handler)
+        self.url = f"{self.scheme}://127.0.0.1:{self.server_port}"
         self.lock = threading.Lock()
         self.files = {}  # (precinct, revision): (bytes, seconds that a download takes)
         self.listing = []
