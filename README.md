@@ -42,10 +42,10 @@ This rule has limits:
 ## How far the count has got
 `--progress` reads the election file and the folder, prints a line for each contest in the election file's order, and exits with 0. It needs none of the services' settings, changes nothing, and may be run while a worker is using the folder. The other options have no effect on it.
 
-    $ tmp/main example/election.json data --progress
-    Mayor: 25% counted, 154 ballots
-    School levy: 25% counted, 154 ballots
-    Ward 1: 50% counted, 90 ballots
+    $ tmp/main example/election.json tmp/demo --progress
+    Mayor: 50% counted, 358 ballots
+    School levy: 50% counted, 358 ballots
+    Ward 1: 100% counted, 294 ballots
 
 The percentage is the contest's counted precincts out of those that vote in it. It's rounded to the nearest whole number, with a half going up, but **stays at 99% until the last precinct is counted.** The ballots are the contest's own.
 
