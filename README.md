@@ -113,7 +113,7 @@ This rule has limits:
 The worker reads the latest snapshot back before it replaces it, and reads a reply of up to 256 MiB. Since `\u` escapes can make text six times as long, it sends no snapshot of over 40 MiB. Only a great many long reasons make one that large, and they're never shortened to fit. The worker then logs why, and publishes nothing until the election file is mended or corrections arrive.
 
 ## What's proved
-Stet's compiler proves the statements below for every input, and `stet prove` checks them. The rules are numbered as in [NOTES.md](NOTES.md). Each item says where its proof stops, and several share these gaps:
+`stet prove` proves what follows for every input, except where it says that something is only tested. The rules are numbered as in [NOTES.md](NOTES.md). Each item says where its proof stops, and several share these gaps:
 - Reading JSON is left to Stet's library.
 - Reading a district's entry, such as `south/a`, as a precinct and a part is only tested.
 - The JSON's field names and each call's URL, including a snapshot's number in it, are only tested.
